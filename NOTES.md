@@ -1,0 +1,13 @@
+# Notes
+
+## Open questions about the spec
+- **What counts as failing the check?** The spec gives no threshold. Here the caller gives a tolerance, in the readings' own units, and a curve passes only if the check sums show its root-mean-square error to be within that, with a margin for their being few and rounded. A short spike barely moves such an average, so a reliable curve can lack one.
+- **How large are a reading and a day?** The spec doesn't say. A reading is 16 bits and a sum is 32, to keep the encoder small. So a day has at most 65,535 readings, which is one every 1.4 seconds.
+
+## Rules that must always hold
+1. The encoder's memory never grows, however many readings it takes.
+2. The sums are the same however the readings are batched, and none overflows.
+3. Check sums never influence the curve. They only judge it.
+4. A curve that fails the check, or that can't be checked, is never called reliable.
+5. A sum that didn't arrive is left out. It's never taken for zero.
+6. A sum arrives within half a rounding step of its true value, or not at all. A packet that's damaged, or from another sensor or day, changes nothing.
