@@ -1,0 +1,61 @@
+// The sensor's side, which folds each reading into a few running sums and then forgets it.
+
+import ./pattern { Label, ReadingCount, block_size, max_readings, max_sums }
+
+must not panic
+
+// The batch would have taken the day past the most readings that a sum can hold.
+pub data DayFull { room: ReadingCount }
+
+DayFull is Shown {
+  fn text(self) -> Text {
+    "a day holds {max_readings} readings, and has room for {@room} more"
+  }
+}
+
+// One sensor's day, as n running sums. It's stored inline, and never uses the heap.
+pub type Encoder<n> {
+  pub readonly label: Label,
+  pub readonly readings: ReadingCount,
+  pub readonly sums: [i32; n],
+} where block_size <= n <= max_sums and n % block_size == 0
+
+// Starts a day. The number of sums has to be a multiple of 32, from 32 to 256.
+pub fn Encoder.new<n>(label: Label) -> Encoder<n> {
+  require block_size <= n <= max_sums, n % block_size == 0
+  claim never allocates
+
+  Encoder { label, readings: 0, sums: [i32(0); n] }
+}
+
+// Takes the day's next readings, which have to be evenly spaced in time.
+pub fn Encoder.add<n>(edit self, batch: [i16]) fails DayFull {
+  claim never allocates
+  claim fails == (old @readings + batch.size > max_readings)
+  claim if fails { identical(self, old self) } else { @readings == old @readings + batch.size }
+
+  room = max_readings - @readings
+  if batch.size > room { fail DayFull { room } }
+  accumulate(edit @sums, @label, @readings, batch)
+  @readings += batch.size
+}
+
+// Works on a block of sums at a time, so that they stay in vector registers for the whole batch.
+// The additions never really wrap, since max_readings keeps each sum in range.
+simd fn accumulate(edit sums: [i32], label: Label, start: ReadingCount, batch: [i16]) {
+  require sums.size <= max_sums, sums.size % block_size == 0, start + batch.size <= max_readings
+
+  for block in 0..sums.size / block_size {
+    first = block * block_size
+    var lanes = [i32(0); block_size]
+    for k in 0..block_size { lanes[k] = sums[first + k] }
+    for i, reading in batch {
+      signs = pattern.signs(label, u8(block), u16(start + i))
+      for k in 0..block_size {
+        lanes[k] = lanes[k] +% if (signs >> k) & 1 == 1 { -i32(reading) } else { i32(reading) }
+      }
+    }
+
+    for k in 0..block_size { sums[first + k] = lanes[k] }
+  }
+}
