@@ -1,5 +1,6 @@
 // The sensor's side, which folds each reading into a few running sums and then forgets it.
 
+import ./packet { Heading, Step, min_frame_size }
 import ./pattern { Label, ReadingCount, block_size, max_readings, max_sums }
 
 must not panic
@@ -13,19 +14,28 @@ DayFull is Shown {
   }
 }
 
+// There's nothing to send before the first reading.
+pub data EmptyDay {}
+
+EmptyDay is Shown {
+  fn text(self) -> Text { "the day has no readings" }
+}
+
 // One sensor's day, as n running sums. It's stored inline, and never uses the heap.
 pub type Encoder<n> {
   pub readonly label: Label,
+  pub readonly step: Step,
   pub readonly readings: ReadingCount,
   pub readonly sums: [i32; n],
 } where block_size <= n <= max_sums and n % block_size == 0
 
-// Starts a day. The number of sums has to be a multiple of 32, from 32 to 256.
-pub fn Encoder.new<n>(label: Label) -> Encoder<n> {
+// Starts a day. The number of sums has to be a multiple of 32, from 32 to 256. They're kept
+// exactly, and rounded to a multiple of the step only when they're sent.
+pub fn Encoder.new<n>(label: Label, step: Step) -> Encoder<n> {
   require block_size <= n <= max_sums, n % block_size == 0
   claim never allocates
 
-  Encoder { label, readings: 0, sums: [i32(0); n] }
+  Encoder { label, step, readings: 0, sums: [i32(0); n] }
 }
 
 // Takes the day's next readings, which have to be evenly spaced in time.
@@ -38,6 +48,17 @@ pub fn Encoder.add<n>(edit self, batch: [i16]) fails DayFull {
   if batch.size > room { fail DayFull { room } }
   accumulate(edit @sums, @label, @readings, batch)
   @readings += batch.size
+}
+
+// Passes each of the day's packets to transmit, and stops if that fails. Each is built in the
+// frame, whose size is the most that the radio can carry. Sending changes nothing, so it can be
+// repeated.
+pub fn Encoder.send<n, E>(self, edit frame: [u8], transmit: fn([u8]) fails E) fails EmptyDay | E {
+  require frame.size >= min_frame_size
+
+  if @readings == 0 { fail EmptyDay {} }
+  heading = Heading { label: @label, readings: @readings, step: @step, sum_count: n }
+  packet.write_all(heading, @sums, edit frame, transmit)
 }
 
 // Works on a block of sums at a time, so that they stay in vector registers for the whole batch.

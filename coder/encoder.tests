@@ -17,7 +17,7 @@ fn plain_sums(label: Label, count: Size, readings: [i16]) -> List<Int> {
 const vine = Label { sensor: 7, day: 100 }
 
 test "any batching gives the plain version's sums" (label: Label, batches: List<List<i16>>) {
-  var encoder = Encoder<96>.new(label), all = List<i16>()
+  var encoder = Encoder<96>.new(label, 1), all = List<i16>()
   for batch in batches {
     encoder.add(batch)
     all.extend(batch)
@@ -28,7 +28,7 @@ test "any batching gives the plain version's sums" (label: Label, batches: List<
 }
 
 test "one reading at a time is the same as all at once" (label: Label, readings: List<i16>) {
-  var singly = Encoder<256>.new(label), at_once = Encoder<256>.new(label)
+  var singly = Encoder<256>.new(label, 1), at_once = Encoder<256>.new(label, 1)
   for reading in readings { singly.add([reading]) }
   at_once.add(readings)
   expect singly.sums == at_once.sums
@@ -41,14 +41,14 @@ test "the longest day of the largest readings doesn't overflow" {
     if pattern.subtracts(vine, 0, u16(time)) == is_rising { i16(-32_768) } else { i16(32_767) }
   })
 
-  var encoder = Encoder<32>.new(vine)
+  var encoder = Encoder<32>.new(vine, 1)
   encoder.add(readings)
   expect Int(encoder.sums[0]).abs() > max_readings * 32_767
   expect encoder.sums.map(sum => Int(sum)) == plain_sums(vine, 32, readings)
 }
 
 test "a batch that doesn't fit is refused whole" {
-  var encoder = Encoder<32>.new(vine)
+  var encoder = Encoder<32>.new(vine, 1)
   encoder.add(List.filled(max_readings - 2, i16(1)))
   before = encoder.sums
   expect encoder.add([1, 2, 3]) fails DayFull { room: 2 }
@@ -56,4 +56,31 @@ test "a batch that doesn't fit is refused whole" {
   encoder.add([1, 2])
   expect encoder.add([1]) fails DayFull { room: 0 }
   expect encoder.add([]) succeeds
+}
+
+test "sending rounds the sums, and leaves the encoder exact" {
+  var encoder = Encoder<64>.new(vine, 10), frame = [u8(0); 24], codes = List<i32>()
+  expect encoder.send(edit frame, _ => {}) fails EmptyDay {}
+  encoder.add([1234])
+  encoder.send(edit frame, bytes => {
+    sent = packet.parse(bytes)
+    expect sent.heading == Heading { label: vine, readings: 1, step: 10, sum_count: 64 }
+    codes.extend(sent.codes)
+  })
+
+  expect codes == plain_sums(vine, 64, [123]).map(sum => i32(sum))
+  expect encoder.sums.all(sum => sum.abs() == 1234)
+}
+
+type RadioDown {}
+
+test "sending stops when the radio fails" {
+  var encoder = Encoder<64>.new(vine, 1), frame = [u8(0); 20], tries = 0
+  encoder.add([1234])
+  expect encoder.send(edit frame, _ => {
+    tries += 1
+    if tries == 2 { fail RadioDown {} }
+  }) fails RadioDown {}
+
+  expect tries == 2
 }

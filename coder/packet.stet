@@ -1,0 +1,157 @@
+// The packets that carry a day's rounded sums. Each can be read by itself, so losing one loses only
+// the sums that it held. Numbers are little-endian.
+//
+//   2 bytes   the sensor
+//   2 bytes   the day
+//   2 bytes   how many readings the day has, at least 1
+//   2 bytes   the rounding step, at least 1
+//   1 byte    how many sums the day has, divided by 32
+//   1 byte    the index of this packet's first sum
+//   1 byte    the index of its last
+//   1 byte    the width of a code in bits, from 1 to 32
+//   …         a code for each sum, in two's complement, lowest bit first, padded to a whole byte.
+//             The rounded sum is its code times the step
+//   4 bytes   the CRC-32 of the format's name followed by the bytes above
+
+import crc
+import ./pattern { Label, SumCount, SumIndex, block_size, max_readings, max_sums }
+
+must not panic
+
+// The name isn't sent, but a packet of any other version fails its checksum.
+const format_name = "sumcoder 1"
+const header_size = 12
+const checksum_size = 4
+const max_width = 32
+
+// A frame of this size has room for one code of any width.
+pub const min_frame_size = header_size + max_width / 8 + checksum_size
+
+pub type Step = Int where 1 <= it <= 65_535
+type Width = Int where 1 <= it <= max_width
+
+// What all the packets of one day agree on.
+pub data Heading { label: Label, readings: Int, step: Step, sum_count: SumCount }
+  where 1 <= readings <= max_readings
+
+// A run of a day's sums, each as a multiple of the step.
+pub data Packet { heading: Heading, first: SumIndex, codes: List<i32> }
+  where first + codes.size <= heading.sum_count
+
+pub type BadPacket = too_short | wrong_checksum | malformed
+
+BadPacket is Shown {
+  fn text(self) -> Text {
+    match self {
+      :too_short => "the packet is too short to hold a sum"
+      :wrong_checksum => "the packet is damaged, or in another format"
+      :malformed => "the packet's header is impossible, or doesn't match its size"
+    }
+  }
+}
+
+// Returns the number of steps that's nearest to a sum. A tie goes away from zero, so that rounding
+// favors neither sign.
+pub fn round(sum: i32, step: Step) -> i32 {
+  claim 2 * (result * step - sum).abs() <= step
+
+  steps = (Int(sum).abs() + step / 2) / step
+  i32(if sum < 0 { -steps } else { steps })
+}
+
+// Rounds the sums and writes them to the frame, a packet at a time, and passes each to transmit.
+pub fn write_all<E>(heading: Heading, sums: [i32], edit frame: [u8], transmit: fn([u8]) fails E)
+    fails E {
+  require sums.size == heading.sum_count, frame.size >= min_frame_size
+
+  width = width_needed(sums, heading.step)
+  per_packet = min((frame.size - header_size - checksum_size) * 8 / width, max_sums)
+  for first in 0..sums.size by per_packet {
+    run = sums[first..min(first + per_packet, sums.size)]
+    size = packet_size(run.size, width)
+    write(heading, first, run, width, edit frame[..size])
+    transmit(frame[..size])
+  }
+}
+
+fn write(heading: Heading, first: SumIndex, run: [i32], width: Width, edit out: [u8]) {
+  require 1 <= run.size <= max_sums - first, out.size == packet_size(run.size, width)
+
+  out.store_le16(0, heading.label.sensor)
+  out.store_le16(2, heading.label.day)
+  out.store_le16(4, u16(heading.readings))
+  out.store_le16(6, u16(heading.step))
+  out[8] = u8(heading.sum_count / block_size)
+  out[9] = u8(first)
+  out[10] = u8(first + run.size - 1)
+  out[11] = u8(width)
+
+  end = out.size - checksum_size
+  out[header_size..end].fill(0)
+  for i, sum in run {
+    put_code(edit out[header_size..end], i * width, width, round(sum, heading.step))
+  }
+
+  out.store_le32(end, checksum(out[..end]))
+}
+
+pub fn parse(bytes: [u8]) -> Packet fails BadPacket {
+  if bytes.size < packet_size(1, 1) { fail :too_short }
+  end = bytes.size - checksum_size
+  if bytes.load_le32(end) != checksum(bytes[..end]) { fail :wrong_checksum }
+
+  label = Label { sensor: bytes.load_le16(0), day: bytes.load_le16(2) }
+  readings = Int(bytes.load_le16(4))
+  step = Step.of(bytes.load_le16(6)) else fail :malformed
+  sum_count = SumCount.of(Int(bytes[8]) * block_size) else fail :malformed
+  (first, last) = (Int(bytes[9]), Int(bytes[10]))
+  width = Width.of(bytes[11]) else fail :malformed
+  if readings == 0 or last < first or last >= sum_count { fail :malformed }
+  count = last - first + 1
+  if bytes.size != packet_size(count, width) { fail :malformed }
+
+  codes = List.filled_by(count, i => code_at(bytes[header_size..end], i * width, width))
+  Packet { heading: Heading { label, readings, step, sum_count }, first, codes }
+}
+
+fn packet_size(count: Int, width: Width) -> Size {
+  require 0 <= count <= max_sums
+
+  header_size + (count * width + 7) / 8 + checksum_size
+}
+
+fn checksum(bytes: [u8]) -> u32 { crc.crc32(crc.crc32(0, format_name), bytes) }
+
+// Returns the fewest bits that hold the code of each sum.
+fn width_needed(sums: [i32], step: Step) -> Width {
+  var largest = u32(0)
+  for sum in sums {
+    code = round(sum, step)
+    largest = max(largest, u32(if code < 0 { ~code } else { code }))
+  }
+
+  u64(largest).bit_width() + 1
+}
+
+// Writes a code to bits that are all clear.
+fn put_code(edit packed: [u8], first_bit: Size, width: Width, code: i32) {
+  require first_bit + width <= 8 * packed.size
+
+  var bits = (u64(u32.wrap(code)) & ((u64(1) << width) - 1)) << (first_bit % 8)
+  for at in first_bit / 8..(first_bit + width + 7) / 8 {
+    packed[at] |= u8.wrap(bits)
+    bits >>= 8
+  }
+}
+
+fn code_at(packed: [u8], first_bit: Size, width: Width) -> i32 {
+  require first_bit + width <= 8 * packed.size
+
+  var bits = u64(0)
+  for at in reverse first_bit / 8..(first_bit + width + 7) / 8 {
+    bits = (bits <<% 8) | u64(packed[at])
+  }
+
+  // Moving the code to the top of a word and back drops its neighbors, and extends its sign.
+  i32.wrap((bits >> (first_bit % 8)) <<% (max_width - width)) >> (max_width - width)
+}
