@@ -1,0 +1,102 @@
+// Collects the sums of one sensor's day, from packets that may be lost, repeated or out of order.
+
+import ./packet { Heading, Packet }
+import ./pattern { Label, SumIndex, max_sums }
+
+must not panic
+
+// A good packet that doesn't belong in this inbox.
+pub type Misfit = other_label(Label) | other_heading | contradicts(SumIndex)
+
+Misfit is Shown {
+  fn text(self) -> Text {
+    match self {
+      :other_label(label) => "the packet is for sensor {label.sensor} on day {label.day}"
+      :other_heading => "the packet's readings, step or number of sums differ from earlier ones'"
+      :contradicts(index) => "sum {index} has already arrived with another value"
+    }
+  }
+}
+
+// A rounded sum that arrived.
+internal data Sum { index: SumIndex, value: Int }
+
+pub type Inbox {
+  pub readonly label: Label,
+  // This is none until the first packet is accepted.
+  pub readonly heading: Heading?,
+  // A sum is none until it arrives, which is different from being 0.
+  pub readonly sums: [Int?; max_sums],
+}
+
+pub fn Inbox.new(label: Label) -> Inbox {
+  claim every sum in result.sums { sum is none }
+
+  Inbox { label, heading: none, sums: [none; max_sums] }
+}
+
+// Stores a packet's sums. A repeated packet is harmless, and one that's refused changes nothing.
+pub fn Inbox.accept(edit self, packet: Packet) fails Misfit {
+  spec end = packet.first + packet.codes.size
+
+  claim succeeds
+    == (packet.heading.label == @label
+      and (old @heading is none or old @heading == packet.heading)
+      and every i in packet.first..end {
+        (old @sums)[i] is none or (old @sums)[i] == value_in(packet, i)
+      })
+
+  claim if fails { identical(self, old self) } else { @heading == packet.heading }
+  claim if succeeds {
+    every i in 0..max_sums {
+      @sums[i] == if packet.first <= i < end { value_in(packet, i) } else { (old @sums)[i] }
+    }
+  }
+
+  if packet.heading.label != @label { fail :other_label(packet.heading.label) }
+  if @heading is some(heading) and heading != packet.heading { fail :other_heading }
+  for i, code in packet.codes {
+    index = packet.first + i
+    if @sums[index] is some(value) and value != code * packet.heading.step {
+      fail :contradicts(index)
+    }
+  }
+
+  @heading = packet.heading
+  for i, code in packet.codes { @sums[packet.first + i] = code * packet.heading.step }
+}
+
+spec fn value_in(packet: Packet, index: Int) -> Int {
+  packet.codes[index - packet.first] * packet.heading.step
+}
+
+// Returns how many sums are yet to arrive, or none if no packet has said how many there are.
+pub fn Inbox.missing(self) -> Int? {
+  heading = try @heading
+  @sums[..heading.sum_count].count(sum => sum is none)
+}
+
+// Every fourth sum is held out of the fit. They're spread out so that a lost packet takes only its
+// share of them.
+internal fn is_check(index: SumIndex) -> Bool { index % 4 == 3 }
+
+internal fn Inbox.fitting_sums(self) -> List<Sum> {
+  claim every sum in result { sum.index % 4 != 3 and @sums[sum.index] == sum.value }
+
+  @arrived().filter(sum => not is_check(sum.index))
+}
+
+internal fn Inbox.check_sums(self) -> List<Sum> {
+  claim every sum in result { sum.index % 4 == 3 and @sums[sum.index] == sum.value }
+
+  @arrived().filter(sum => is_check(sum.index))
+}
+
+fn Inbox.arrived(self) -> List<Sum> {
+  var sums = List<Sum>()
+  for index, slot in @sums {
+    if slot is some(value) { sums.push(Sum { index, value }) }
+  }
+
+  sums
+}
