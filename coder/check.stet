@@ -1,0 +1,89 @@
+// Judges a curve by the sums that were held out of its fit.
+//
+// Each sum gives every reading a random sign. So if the curve was found without seeing a sum, the
+// square of their difference is on average the curve's total squared error, whatever its shape.
+
+import ./inbox { Sum }
+import ./packet { Heading }
+import ./pattern { SumIndex }
+
+// Two equal errors cancel in half of all sums, so a handful of sums can miss them altogether. With
+// eight, that happens one time in 256.
+pub const min_checks = 8
+
+// The root-mean-square error that a caller will accept, in the readings' own units.
+pub type Tolerance = F64 where it.is_finite() and it >= 0.0
+
+pub data Check {
+  // How many check sums arrived.
+  sums: Size,
+  // The curve's root-mean-square error as those sums measure it, or none if there are none.
+  mismatch: F64?,
+  // A limit on the true error that holds about 99 times in 100, or none if there are too few sums.
+  error_bound: F64?,
+}
+
+pub type Doubt = too_few_checks | over_tolerance
+
+Doubt is Shown {
+  fn text(self) -> Text {
+    match self {
+      :too_few_checks => "fewer than {min_checks} check sums arrived"
+      :over_tolerance => "the check sums don't show that it's within the tolerance"
+    }
+  }
+}
+
+internal fn measure(heading: Heading, checks: [Sum], curve: [F64]) -> Check {
+  require curve.size == heading.readings
+  claim result.sums == checks.size
+  claim (result.mismatch is none) == checks.is_empty()
+  claim (result.error_bound is none) == (checks.size < 8)
+
+  if checks.is_empty() { return Check { sums: 0, mismatch: none, error_bound: none } }
+
+  var squares = 0.0
+  for sum in checks {
+    squares += (F64(sum.value) - predicted(heading, sum.index, curve)).powi(2)
+  }
+
+  mismatch = (squares / F64(checks.size) / F64(heading.readings)).sqrt()
+  if checks.size < min_checks {
+    return Check { sums: checks.size, mismatch, error_bound: none }
+  }
+
+  // Rounding may have moved every sum half a step toward the curve, and hidden that much error.
+  hidden = F64(heading.step) / 2.0 / F64(heading.readings).sqrt()
+  Check { sums: checks.size, mismatch, error_bound: (mismatch + hidden) * margin(checks.size) }
+}
+
+// Returns why the curve can't be relied on, or none if it can.
+internal fn Check.doubt(self, tolerance: Tolerance) -> Doubt? {
+  claim (result is none) == (@error_bound is some(limit) and limit <= tolerance)
+
+  bound = @error_bound else return :too_few_checks
+
+  // This way round, a bound that isn't a number fails.
+  if bound <= tolerance { none } else { :over_tolerance }
+}
+
+// Returns the sum that the sensor would have kept if its readings had been the curve. This shares
+// none of the fit's tuned code, so that a mistake there can't vouch for itself.
+fn predicted(heading: Heading, index: SumIndex, curve: [F64]) -> F64 {
+  require curve.size == heading.readings
+
+  var total = 0.0
+  for time, value in curve {
+    total += value * F64(1 - 2 * Int(pattern.subtracts(heading.label, index, u16(time))))
+  }
+
+  total
+}
+
+// Returns the factor by which this many sums understate an error one time in 200, from Wilson and
+// Hilferty's form of the chi-squared distribution. An error of just a few spikes isn't quite
+// normal, and gets past up to twice as often.
+fn margin(checks: Size) -> F64 {
+  variance = 2.0 / (9.0 * F64(checks))
+  (1.0 - variance - 2.576 * variance.sqrt()).pow(-1.5)
+}
