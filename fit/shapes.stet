@@ -1,0 +1,99 @@
+// The shapes that a curve is mixed from, and the sums that each would give on its own.
+
+import math { pi }
+import ./signs { Lanes, Signs, lanes }
+
+// The fastest wave has 24 cycles a day. Anything sharper is left to the steps.
+const max_half_cycles = 48
+
+// A level is 1 all day, and a step is 1 from a reading on. A wave is given by how many half cycles
+// it has in the day, since with whole ones alone a curve would have to end where it began.
+pub type Shape = level | step(Size) | cosine(Size) | sine(Size)
+
+pub data Term { shape: Shape, amount: F64 }
+
+pub fn Shape.value(self, time: Size, readings: Size) -> F64 {
+  match self {
+    :level => 1.0
+    :step(start) => if time >= start { 1.0 } else { 0.0 }
+    :cosine(half_cycles) => angle(half_cycles, time, readings).cos()
+    :sine(half_cycles) => angle(half_cycles, time, readings).sin()
+  }
+}
+
+// A reading stands in the middle of its share of the day.
+fn angle(half_cycles: Size, time: Size, readings: Size) -> F64 {
+  pi * F64(half_cycles) * (F64(time) + 0.5) / F64(readings)
+}
+
+// Numbers the shapes. The level is 0, and a step is its own time. The waves follow, slowest first,
+// as a cosine and then a sine.
+internal type Catalog {
+  signs: Signs,
+  wave_sums: List<List<F64>>,
+  // The squared length of each shape's sums.
+  internal readonly energies: List<F64>,
+}
+
+internal fn Catalog.new(take signs: Signs) -> Catalog {
+  // A day of few readings can't tell a faster wave from a slower one.
+  waves = 2 * min(max_half_cycles, signs.readings / 2)
+  var wave_sums = List<List<F64>>(), signals = List.filled(signs.readings, [0.0; lanes])
+  for first in 0..waves by lanes {
+    draw_waves(1 + first / 2, edit signals)
+    sums = signs.sums_of(signals)
+    for k in 0..min(lanes, waves - first) { wave_sums.push(sums.map(row => row[k])) }
+  }
+
+  energies = signs.step_energies() + wave_sums.map(sums => math.dot(sums, sums))
+  Catalog { signs, wave_sums, energies }
+}
+
+// Fills the lanes with a cosine and a sine for each of four speeds. Each reading's values come
+// from turning the last's by a fixed angle, which is many times faster than calling cos and sin.
+simd fn draw_waves(slowest: Size, edit signals: [Lanes]) {
+  var now = [0.0; lanes], keep = [0.0; lanes], cross = [0.0; lanes]
+  for k in 0..lanes by 2 {
+    start = angle(slowest + k / 2, 0, signals.size)
+    (now[k], now[k + 1]) = (start.cos(), start.sin())
+    turn = 2.0 * start
+    (keep[k], keep[k + 1]) = (turn.cos(), turn.cos())
+    (cross[k], cross[k + 1]) = (-turn.sin(), turn.sin())
+  }
+
+  for edit signal in signals {
+    signal = now
+    last = now
+    for k in 0..lanes { now[k] = last[k] * keep[k] + last[k ^ 1] * cross[k] }
+  }
+}
+
+internal fn Catalog.size(self) -> Size { @energies.size }
+
+internal fn Catalog.first_wave(self) -> Size { @signs.readings }
+
+internal fn Catalog.shape(self, id: Size) -> Shape {
+  if id == 0 { return :level }
+  if id < @first_wave() { return :step(id) }
+  wave = id - @first_wave()
+  if wave % 2 == 0 { :cosine(1 + wave / 2) } else { :sine(1 + wave / 2) }
+}
+
+internal fn Catalog.sums(self, id: Size) -> List<F64> {
+  if id < @first_wave() { @signs.sums_of_step(id) } else { @wave_sums[id - @first_wave()] }
+}
+
+// Returns the dot product of the weights with each shape's sums. The steps' sums are never stored,
+// since a running total from the end of the day gives all of their products in one pass.
+internal fn Catalog.products(self, weights: [F64]) -> List<F64> {
+  var products = List.filled(@size(), 0.0)
+  @signs.spread(weights, edit products[..@first_wave()])
+  var total = 0.0
+  for time in reverse 0..@first_wave() {
+    total += products[time]
+    products[time] = total
+  }
+
+  for wave, sums in @wave_sums { products[@first_wave() + wave] = math.dot(sums, weights) }
+  products
+}

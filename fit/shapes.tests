@@ -1,0 +1,33 @@
+import ../coder/pattern { Label, SumIndex }
+
+test "a shape's values" {
+  expect List.filled_by(4, time => Shape.step(1).value(time, 4)) == [0.0, 1.0, 1.0, 1.0]
+  expect Shape.level.value(0, 4) == 1.0
+  expect Shape.sine(1).value(1, 3).is_near(1.0, 1e-12)
+  expect Shape.cosine(2).value(0, 3).is_near(0.5, 1e-12)
+}
+
+test "the catalog's sums are those of its shapes, drawn a reading at a time" {
+  readings = each(1, 2, 7, 120)
+  label = Label { sensor: 7, day: 100 }
+  rows: List<SumIndex> = [0, 1, 2, 4, 5, 30, 32, 33, 200, 254]
+  weights = rows.map(row => F64(row % 7) - 2.5)
+  catalog = Catalog.new(Signs.new(label, readings, rows))
+  products = catalog.products(weights)
+  expect catalog.size() == readings + min(96, readings / 2 * 2)
+
+  for id in 0..catalog.size() {
+    sums = rows.map(row => {
+      List
+        .filled_by(readings, time => {
+          value = catalog.shape(id).value(time, readings)
+          if pattern.subtracts(label, row, u16(time)) { -value } else { value }
+        })
+        .sum()
+    })
+
+    for row, sum in catalog.sums(id) { expect (sum - sums[row]).abs() < 1e-9 }
+    expect (products[id] - math.dot(sums, weights)).abs() < 1e-9
+    expect (catalog.energies[id] - math.dot(sums, sums)).abs() < 1e-8
+  }
+}
