@@ -1,0 +1,62 @@
+import random
+import ../coder/pattern { Label, SumIndex }
+import ./signs { Signs }
+
+fn small_catalog(day: u16) -> Catalog {
+  rows: List<SumIndex> = List.filled_by(24, row => row)
+  Catalog.new(Signs.new(Label { sensor: 7, day }, 30, rows))
+}
+
+// The least-squares error from scratch, by Gram-Schmidt.
+fn plain_error(catalog: Catalog, ids: [Size], target: [F64]) -> F64 {
+  var vectors = ids.map(id => catalog.sums(id))
+  vectors.push(copy target)
+  for done in 0..ids.size {
+    axis = vectors[done]
+    for later in done + 1..vectors.size {
+      share = dot(axis, vectors[later]) / dot(axis, axis)
+      for i, value in axis { vectors[later][i] -= share * value }
+    }
+  }
+
+  dot(vectors[ids.size], vectors[ids.size])
+}
+
+test "each prediction matches a fit from scratch, as shapes join and leave" (day: u16) {
+  catalog = small_catalog(day)
+  var rng = random.new(day)
+  target = List.filled_by(24, _ => rng.normal())
+  var mix = Mix.new(catalog, target), ids = List<Size>(), gains = List.filled(catalog.size(), 0.0)
+  for _ in 0..30 {
+    var leaving: Size? = none, error = mix.error()
+    if ids.size > rng.below(8) { leaving = rng.below(ids.size) }
+    mix.gains(catalog, leaving, edit gains)
+    if leaving is some(place) {
+      error += mix.loss(place)
+      mix.remove(place)
+      ids.remove(place)
+      expect (error - plain_error(catalog, ids, target)).abs() < 1e-6
+    }
+
+    for id in ids { expect gains[id] == 0.0 and not mix.can_add(catalog, id) }
+    id = rng.below(catalog.size())
+    if gains[id] == 0.0 { continue }
+    mix.add(catalog, id)
+    ids.push(id)
+    expect (error - gains[id] - plain_error(catalog, ids, target)).abs() < 1e-6
+    expect (mix.error() - plain_error(catalog, ids, target)).abs() < 1e-6
+  }
+}
+
+test "the amounts of an exact mix come back" {
+  catalog = small_catalog(1)
+  parts: List<(Size, F64)> = [(0, 30_000.0), (12, -2.5), (13, 4.0), (33, 0.125)]
+  var target = List.filled(24, 0.0)
+  for (id, amount) in parts { add_scaled(edit target, amount, catalog.sums(id)) }
+  var mix = Mix.new(catalog, target)
+  for (id, _) in parts { mix.add(catalog, id) }
+
+  terms = mix.terms(catalog)
+  expect terms.map(term => term.shape) == [:level, :step(12), :step(13), :sine(2)]
+  for place, term in terms { expect (term.amount - parts[place].1).abs() < 1e-9 }
+}
