@@ -1,12 +1,16 @@
 // Compressed sensing for sensors that can't hold a day's readings. An Encoder keeps only a few
-// signed running sums, and an Inbox collects those that arrive.
+// signed running sums, an Inbox collects those that arrive, and recover finds a curve that explains
+// them.
 
 pub module
 
+import ./coder/check
 import ./coder/encoder
 import ./coder/inbox
 import ./coder/packet
 import ./coder/pattern
+import ./coder/recover as recovery
+import ./fit/shapes
 
 // On the sensor.
 
@@ -31,3 +35,18 @@ pub type Misfit = inbox.Misfit
 
 // Reads a packet that an Encoder sent. The label in its heading says which Inbox it belongs in.
 pub fn parse(bytes: [u8]) -> Packet fails BadPacket { packet.parse(bytes) }
+
+pub type Tolerance = check.Tolerance
+pub type Recovery = recovery.Recovery
+pub type Curve = recovery.Curve
+pub type Term = shapes.Term
+pub type Shape = shapes.Shape
+pub type Check = check.Check
+pub type Doubt = check.Doubt
+pub type NothingToFit = recovery.NothingToFit
+
+// Fits a curve to the sums that have arrived. It's reliable only if the check sums show that its
+// root-mean-square error is within the tolerance. That error includes the sensor's own noise.
+pub fn recover(day: Inbox, tolerance: Tolerance) -> Recovery fails NothingToFit {
+  recovery.recover(day, tolerance)
+}

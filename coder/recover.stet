@@ -1,0 +1,50 @@
+// Turns the sums that arrived into a curve, and says whether it can be relied on.
+
+import ../fit/search
+import ../fit/shapes { Term }
+import ./check { Check, Doubt, Tolerance }
+import ./inbox { Inbox, Sum }
+import ./packet { Heading }
+
+pub data Curve {
+  // An estimate of each reading.
+  values: List<F64>,
+  // The level, waves and steps that add up to the values.
+  terms: List<Term>,
+  check: Check,
+}
+
+// A caller has to match on this to reach the curve, and so can't overlook the verdict.
+pub type Recovery = reliable(Curve) | unreliable(Curve, Doubt)
+
+// The sums that arrived say nothing about the day, so any curve would be made up.
+pub data NothingToFit {}
+
+NothingToFit is Shown {
+  fn text(self) -> Text { "too few sums arrived to fit a curve" }
+}
+
+pub fn recover(inbox: Inbox, tolerance: Tolerance) -> Recovery fails NothingToFit {
+  heading = inbox.heading else fail NothingToFit {}
+  terms = fit(heading, inbox.fitting_sums())
+  if terms.is_empty() { fail NothingToFit {} }
+
+  values = draw(terms, heading.readings)
+  curve = Curve { values, terms, check: check.measure(heading, inbox.check_sums(), values) }
+  if curve.check.doubt(tolerance) is some(doubt) {
+    :unreliable(curve, doubt)
+  } else {
+    :reliable(curve)
+  }
+}
+
+fn fit(heading: Heading, sums: [Sum]) -> List<Term> {
+  search.fit(heading, sums.map(sum => sum.index), sums.map(sum => F64(sum.value)))
+}
+
+fn draw(terms: [Term], readings: Size) -> List<F64> {
+  List.filled_by(
+    readings,
+    time => terms.sum(term => term.amount * term.shape.value(time, readings)),
+  )
+}

@@ -1,0 +1,123 @@
+// Whole days, from the sensor to the curve, through the calls that a user has.
+
+import random
+import sumcoder { Curve, Encoder, Inbox, Label, NothingToFit, Packet, Recovery, recover }
+import ../demo/vines { Kind, true_error }
+
+const vine = Label { sensor: 7, day: 100 }
+
+fn packets_of(label: Label, readings: [i16], frame_size: Size = 51) -> List<Packet> {
+  var encoder = Encoder<128>.new(label, 4), packets = List<Packet>()
+  var frame = List.filled(frame_size, u8(0))
+  encoder.add(readings)
+  encoder.send(edit frame, bytes => packets.push(sumcoder.parse(bytes)))
+  packets
+}
+
+fn inbox_of(packets: [Packet]) -> Inbox {
+  var inbox = Inbox.new(packets[0].heading.label)
+  for packet in packets { inbox.accept(packet) }
+  inbox
+}
+
+// A packet for each sum, so that a test can lose or change just the ones that it chooses.
+fn single_sums(label: Label, readings: [i16]) -> List<Packet> {
+  packets_of(label, readings).flat_map(packet => {
+    List.filled_by(packet.codes.size, i => Packet {
+      heading: packet.heading,
+      first: packet.first + i,
+      codes: [packet.codes[i]],
+    })
+  })
+}
+
+fn made_up(kind: Kind, seed: Int, readings: Size = 288) -> List<i16> {
+  var rng = random.new(seed)
+  vines.day(kind, readings, edit rng)
+}
+
+fn curve_of(recovery: Recovery) -> Curve {
+  match recovery {
+    :reliable(curve) | :unreliable(curve, _) => curve
+  }
+}
+
+test "a wave and a step come back as just those terms" {
+  readings = List.filled_by(288, time => {
+    wave = 400.0 * sumcoder.Shape.sine(2).value(time, 288)
+    i16((wave.round().to_int() else panic("it's small")) + if time >= 100 { 2250 } else { 2000 })
+  })
+
+  :reliable(curve) = recover(inbox_of(packets_of(vine, readings)), 1.0) else panic("unreliable")
+  terms = curve.terms.sorted_by(term => term.amount).map(term => (term.shape, term.amount.round()))
+  expect terms == [(:step(100), 250.0), (:sine(2), 400.0), (:level, 2000.0)]
+  expect true_error(curve.values, readings) < 0.4
+}
+
+test "a flat day comes back flat, however short or extreme" {
+  readings = List.filled(each(1, 2, 3, 50), i16(each(0, -32_768, 32_767)))
+  :reliable(curve) = recover(inbox_of(packets_of(vine, readings)), 5.0) else panic("unreliable")
+  expect true_error(curve.values, readings) <= 2.0
+}
+
+test "an orchard's days come back, and the mismatch is near the true error" {
+  readings = made_up(each(Kind.canopy, Kind.soil, Kind.sap), 1)
+  :reliable(curve) = recover(inbox_of(packets_of(vine, readings)), 15.0) else panic("unreliable")
+  error = true_error(curve.values, readings)
+  expect error < 6.0 and curve.check.sums == 32
+  expect curve.check.mismatch is some(mismatch) and 0.6 * error < mismatch < 1.4 * error
+}
+
+test "noise is marked unreliable" (seed: u16) {
+  packets = packets_of(Label { sensor: seed, day: 1 }, made_up(:loose_wire, seed, 200))
+  expect recover(inbox_of(packets), 100.0) is :unreliable(_, :over_tolerance)
+}
+
+test "wrong or lost check sums change the verdict, and never the curve" (seed: u8, shift: i16) {
+  packets = single_sums(vine, made_up(:canopy, seed, 100))
+  honest = curve_of(recover(inbox_of(packets), 50.0))
+
+  var tampered = copy packets
+  for index in 3..128 by 4 { tampered[index].codes[0] += i32(1_000_000) + shift }
+  :unreliable(curve, :over_tolerance) = recover(inbox_of(tampered), 50.0) else panic("not doubted")
+  expect curve.values == honest.values and curve.terms == honest.terms
+
+  unchecked = inbox_of(packets.filter(packet => packet.first % 4 != 3))
+  :unreliable(blind, :too_few_checks) = recover(unchecked, 50.0) else panic("not doubted")
+  expect blind.values == honest.values and blind.check.mismatch is none
+}
+
+test "a lost packet is left out, where zeros in its place would ruin the day" {
+  readings = made_up(:canopy, 1)
+  packets = packets_of(vine, readings)
+  lost = packets[each(0..packets.size)]
+  rest = packets.filter(packet => packet != lost)
+  expect inbox_of(rest).missing() == lost.codes.size
+  :reliable(curve) = recover(inbox_of(rest), 15.0) else panic("unreliable")
+  expect true_error(curve.values, readings) < 6.0
+
+  zeroed = Packet { ..lost, codes: lost.codes.map(_ => i32(0)) }
+  expect recover(inbox_of(rest + [zeroed]), 15.0) is :unreliable(_, :over_tolerance)
+}
+
+test "with no fitting sums there's no curve, and not a flat one at zero" {
+  expect recover(Inbox.new(vine), 15.0) fails NothingToFit {}
+  checks = single_sums(vine, made_up(:canopy, 1)).filter(packet => packet.first % 4 == 3)
+  expect recover(inbox_of(checks), 15.0) fails NothingToFit {}
+}
+
+test "any readings and any losses give a finite curve or none" (
+  label: Label,
+  first: i16,
+  later: List<i16>,
+  kept: u8,
+) {
+  packets = single_sums(label, [first] + later).first_items(1 + Int(kept))
+  curve = curve_of(recover(inbox_of(packets), 15.0) catch NothingToFit(_) {
+    // Every fitting sum's signs would have to cancel.
+    expect packets.size < 24
+    return
+  })
+
+  expect curve.values.size == 1 + later.size and curve.values.all(value => value.is_finite())
+}
