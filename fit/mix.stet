@@ -25,7 +25,7 @@ internal type Mix {
   // What the members leave of the target.
   residual: List<F64>,
   // The dot product of the residual with each shape's sums.
-  products: List<F64>,
+  internal readonly products: List<F64>,
   // The squared length of what the members leave of each shape's sums.
   novelties: List<F64>,
 }
@@ -43,7 +43,7 @@ internal fn Mix.id(self, place: Size) -> Size { @members[place].id }
 internal fn Mix.error(self) -> F64 { dot(@residual, @residual) }
 
 internal fn Mix.can_add(self, catalog: Catalog, id: Size) -> Bool {
-  @novelties[id] > least_novelty * catalog.energies[id]
+  is_novel(@novelties[id], catalog.energies[id])
 }
 
 // Adds a shape as the last member. It needs can_add, or a gain above 0.
@@ -116,8 +116,11 @@ internal simd fn Mix.gains(self, catalog: Catalog, leaving: Size?, edit gains: [
 
 inline fn gain(product: F64, novelty: F64, energy: F64) -> F64 {
   ratio = product * product / novelty
-  if novelty > least_novelty * energy { ratio } else { 0.0 }
+  if is_novel(novelty, energy) { ratio } else { 0.0 }
 }
+
+// The 1 keeps out a shape whose sums are all 0, and whose novelty is only rounding error.
+inline fn is_novel(novelty: F64, energy: F64) -> Bool { novelty > least_novelty * (energy + 1.0) }
 
 internal fn Mix.terms(self, catalog: Catalog) -> List<Term> {
   // A second pass fits what rounding left over from the first.

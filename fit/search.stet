@@ -2,20 +2,33 @@
 //
 // More shapes always fit more closely, so mixes are compared by a cost: the length, in nats, of a
 // message that names the shapes, gives their amounts and then corrects the sums. That needs no
-// estimate of the sensor's noise, and no sums set aside to choose when to stop.
+// estimate of the sensor's noise, and no sums set aside to choose when to stop. The constants
+// were tuned on the benchmark's days. They affect how often a curve is found, and not its check.
 
 import ../coder/packet { Heading }
 import ../coder/pattern { SumIndex }
 import ./mix { Mix }
+import ./pulse
 import ./shapes { Catalog, Term }
 import ./signs { Signs }
+
+// The search runs once from each of these numbers of slow waves. Without them it can settle on a
+// staircase for a smooth swing, which no single trade would undo.
+const head_starts = [0, 4, 12]
 
 // A mix keeps growing this many times after it last got cheaper, since some shapes only help
 // together.
 const patience = 4
 
+// Pruning stops once a mix would cost this much more than the best one.
+const hopeless = 30.0
+
 // A change has to save this much, so that rounding error can't trade two shapes back and forth.
 const least_saving = 1e-3
+
+// A pulse is tried even if it seems to cost this much more than the best single shape, since its
+// gain is estimated before its edges are in place.
+const pulse_allowance = 12.0
 
 // What stays the same throughout a search.
 type Problem {
@@ -44,28 +57,77 @@ pub fn fit(heading: Heading, indexes: [SumIndex], values: [F64]) -> List<Term> {
 
   rounding = F64(heading.step).powi(2) / 12.0
   problem = Problem { catalog, sum_count: values.size, rounding, spread: mix.error() }
-  problem.grow(mix).terms
-}
-
-// Adds the best shape again and again, and returns the cheapest mix on the way.
-fn Problem.grow(self, take start: Mix) -> Answer {
-  var mix = start, gains = List.filled(@catalog.size(), 0.0), misses = 0
-  var best = Answer { cost: @cost_of(mix), terms: mix.terms(@catalog) }
-  while misses < patience and mix.size() < @most_terms() {
-    offer = @best_offer(mix, none, edit gains) else break
-    mix.add(@catalog, offer.id)
-    @trade(edit mix, edit gains)
-
-    cost = @cost_of(mix)
-    if cost < best.cost - least_saving {
-      best = Answer { cost, terms: mix.terms(@catalog) }
-      misses = 0
-    } else {
-      misses += 1
-    }
+  var best = Answer { cost: problem.cost_of(mix), terms: mix.terms(problem.catalog) }
+  var gains = List.filled(problem.catalog.size(), 0.0)
+  for waves in head_starts {
+    var trial = copy mix
+    problem.add_slowest(edit trial, waves)
+    problem.grow(edit trial, edit best, edit gains)
+    problem.prune(edit trial, edit best, edit gains)
   }
 
-  best
+  best.terms
+}
+
+// Leaves at least half of the mix's room for the search to fill.
+fn Problem.add_slowest(self, edit mix: Mix, waves: Size) {
+  for id in @catalog.first_wave()..min(@catalog.first_wave() + waves, @catalog.size()) {
+    if mix.size() < @most_terms() / 2 and mix.can_add(@catalog, id) { mix.add(@catalog, id) }
+  }
+}
+
+// Adds the best shape or pulse again and again, until that has stopped paying.
+fn Problem.grow(self, edit mix: Mix, edit best: Answer, edit gains: [F64]) {
+  var lowest = @consider(mix, edit best), misses = 0
+  while misses < patience and mix.size() < @most_terms() {
+    offer = @best_offer(mix, none, edit gains) else break
+    if not @add_pulse(edit mix, offer.cost + pulse_allowance) { mix.add(@catalog, offer.id) }
+    @trade(edit mix, edit gains)
+
+    cost = @consider(mix, edit best)
+    if cost < lowest { (lowest, misses) = (cost, 0) } else { misses += 1 }
+  }
+}
+
+// Drops the least useful member again and again, since later shapes make some early ones needless.
+fn Problem.prune(self, edit mix: Mix, edit best: Answer, edit gains: [F64]) {
+  while mix.size() > 1 {
+    (error, prices) = (mix.error(), @prices_of(mix))
+    var weakest = 1, lowest = F64.infinity()
+    for place in 1..mix.size() {
+      cost = @cost(mix.size() - 1, error + mix.loss(place), prices - @price(mix.id(place)))
+      if cost < lowest { (weakest, lowest) = (place, cost) }
+    }
+
+    if lowest > best.cost + hopeless { break }
+    mix.remove(weakest)
+    @trade(edit mix, edit gains)
+    _ = @consider(mix, edit best)
+  }
+}
+
+// Returns a mix's cost, and keeps its terms if it's the cheapest so far.
+fn Problem.consider(self, mix: Mix, edit best: Answer) -> F64 {
+  cost = @cost_of(mix)
+  if cost < best.cost - least_saving { best = Answer { cost, terms: mix.terms(@catalog) } }
+  cost
+}
+
+// Adds the two steps of the strongest pulse if that seems to cost less than a limit. Returns
+// whether the mix grew.
+fn Problem.add_pulse(self, edit mix: Mix, limit: F64) -> Bool {
+  size = mix.size()
+  if size + 2 > @most_terms() { return false }
+  found = pulse.strongest(mix.products[..@catalog.first_wave()]) else return false
+  error = mix.error() - found.strength / F64(@sum_count - size)
+  prices = @prices_of(mix) + @price(found.start) + @price(found.end)
+  if @cost(size + 2, error, prices) >= limit { return false }
+
+  for id in [found.start, found.end] {
+    if mix.can_add(@catalog, id) { mix.add(@catalog, id) }
+  }
+
+  mix.size() > size
 }
 
 // Replaces members with better shapes for as long as that lowers the cost. An early step is seldom
@@ -139,6 +201,6 @@ fn Problem.price(self, id: Size) -> F64 {
   match @catalog.shape(id) {
     :level => 0.0
     :step(_) => F64(@catalog.first_wave()).ln()
-    :cosine(half_cycles) | :sine(half_cycles) => 1.0 + F64(half_cycles).ln()
+    :cosine(half_cycles) | :sine(half_cycles) => 1.0 + 1.5 * F64(half_cycles).ln()
   }
 }

@@ -68,6 +68,25 @@ test "an orchard's days come back, and the mismatch is near the true error" {
   expect curve.check.mismatch is some(mismatch) and 0.6 * error < mismatch < 1.4 * error
 }
 
+test "short pulses come back with their edges in place" {
+  readings = made_up(:humidity, each(0..6))
+  :reliable(curve) = recover(inbox_of(packets_of(vine, readings)), 15.0) else panic("unreliable")
+  for time, value in curve.values { expect (value - F64(readings[time])).abs() < 20.0 }
+}
+
+test "nearly every day comes back from half of its sums, and with few terms" {
+  kind = each(Kind.canopy, Kind.soil, Kind.humidity, Kind.sap)
+  var found = 0
+  for seed in 0..20 {
+    readings = made_up(kind, seed)
+    half = single_sums(Label { sensor: u16(seed), day: 2 }, readings).first_items(64)
+    curve = curve_of(recover(inbox_of(half), 20.0))
+    if true_error(curve.values, readings) < 10.0 and curve.terms.size <= 12 { found += 1 }
+  }
+
+  expect found >= 19
+}
+
 test "noise is marked unreliable" (seed: u16) {
   packets = packets_of(Label { sensor: seed, day: 1 }, made_up(:loose_wire, seed, 200))
   expect recover(inbox_of(packets), 100.0) is :unreliable(_, :over_tolerance)
