@@ -28,12 +28,14 @@ pub type Encoder<n> {
   pub readonly readings: ReadingCount,
   pub readonly sums: [i32; n],
 } where block_size <= n <= max_sums and n % block_size == 0
+  claim every sum in @sums { -32_768 * @readings <= sum <= 32_768 * @readings }
 
 // Starts a day. The number of sums has to be a multiple of 32, from 32 to 256. They're kept
 // exactly, and rounded to a multiple of the step only when they're sent.
 pub fn Encoder.new<n>(label: Label, step: Step) -> Encoder<n> {
   require block_size <= n <= max_sums, n % block_size == 0
   claim never allocates
+  claim result.readings == 0 and every sum in result.sums { sum == 0 }
 
   Encoder { label, step, readings: 0, sums: [i32(0); n] }
 }
@@ -43,6 +45,12 @@ pub fn Encoder.add<n>(edit self, batch: [i16]) fails DayFull {
   claim never allocates
   claim fails == (old @readings + batch.size > max_readings)
   claim if fails { identical(self, old self) } else { @readings == old @readings + batch.size }
+  claim @label == old @label and @step == old @step
+  claim if succeeds {
+    every i in 0..n {
+      @sums[i] == (old @sums)[i] + signed_total(@label, i, old @readings, batch)
+    }
+  }
 
   room = max_readings - @readings
   if batch.size > room { fail DayFull { room } }
@@ -65,12 +73,26 @@ pub fn Encoder.send<n, E>(self, edit frame: [u8], transmit: fn([u8]) fails E) fa
 // The additions never really wrap, since max_readings keeps each sum in range.
 simd fn accumulate(edit sums: [i32], label: Label, start: ReadingCount, batch: [i16]) {
   require sums.size <= max_sums, sums.size % block_size == 0, start + batch.size <= max_readings
+  proved require every sum in sums { -32_768 * start <= sum <= 32_768 * start }
+  claim every i in 0..sums.size {
+    sums[i] == (old sums)[i] + signed_total(label, i, start, batch)
+  }
 
   for block in 0..sums.size / block_size {
+    invariant every i in 0..sums.size {
+      sums[i]
+        == (old sums)[i]
+          + if i < block * block_size { signed_total(label, i, start, batch) } else { 0 }
+    }
+
     first = block * block_size
     var lanes = [i32(0); block_size]
     for k in 0..block_size { lanes[k] = sums[first + k] }
     for i, reading in batch {
+      invariant every k in 0..block_size {
+        lanes[k] == sums[first + k] + signed_total(label, first + k, start, batch[..i])
+      }
+
       signs = pattern.signs(label, u8(block), u16(start + i))
       for k in 0..block_size {
         lanes[k] = lanes[k] +% if (signs >> k) & 1 == 1 { -i32(reading) } else { i32(reading) }
@@ -79,4 +101,15 @@ simd fn accumulate(edit sums: [i32], label: Label, start: ReadingCount, batch: [
 
     for k in 0..block_size { sums[first + k] = lanes[k] }
   }
+}
+
+// What a batch that begins at a time adds to one sum, in exact arithmetic.
+pub spec fn signed_total(label: Label, sum: Int, start: Int, batch: [i16]) -> Int {
+  claim -32_768 * batch.size <= result <= 32_768 * batch.size
+
+  last = batch.last() else return 0
+  time = start + batch.size - 1
+  if not (0 <= sum < max_sums and 0 <= time < max_readings) { return 0 }
+  before = signed_total(label, sum, start, batch[..batch.size - 1])
+  if pattern.subtracts(label, sum, u16(time)) { before - last } else { before + last }
 }

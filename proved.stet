@@ -1,0 +1,58 @@
+// Rules that span several calls. This file is only here to be proved, and users can't import it.
+
+import ./coder/encoder { Encoder, signed_total }
+import ./coder/packet { Step, min_frame_size }
+import ./coder/pattern { Label, max_readings, max_sums }
+
+// Cutting a batch in two changes nothing, whatever came before it. Any batching of a day can be
+// reached by such cuts.
+fn batching_is_ignored<n>(start: Encoder<n>, batch: [i16], cut: Size) -> Bool {
+  require cut <= batch.size, start.readings + batch.size <= max_readings
+  claim succeeds and result
+
+  var whole = copy start, parts = copy start
+  whole.add(batch)
+  parts.add(batch[..cut])
+  parts.add(batch[cut..])
+  prove every i in 0..n { whole.sums[i] == parts.sums[i] } by {
+    totals_add_up(start.label, i, start.readings, batch, cut)
+  }
+
+  whole.readings == parts.readings and whole.sums == parts.sums
+}
+
+proof fn totals_add_up(label: Label, sum: Int, start: Int, batch: [i16], cut: Int) {
+  require 0 <= sum < max_sums, 0 <= cut <= batch.size, 0 <= start <= max_readings - batch.size
+  claim signed_total(label, sum, start, batch)
+    == signed_total(label, sum, start, batch[..cut])
+      + signed_total(label, sum, start + cut, batch[cut..])
+
+  if cut < batch.size {
+    totals_add_up(label, sum, start, batch[..batch.size - 1], cut)
+  }
+}
+
+// A sensor's whole day needs no heap, if its radio doesn't.
+fn whole_day<n>(label: Label, step: Step, batch: [i16], edit frame: [u8]) -> Encoder<n> {
+  require frame.size >= min_frame_size
+  claim never allocates
+
+  var day = Encoder<n>.new(label, step)
+  day.add(batch)
+  day.send(edit frame, _ => {})
+  day
+}
+
+// Code with a size parameter is proved only at the sizes that it's called with, so this has all.
+pub fn at_every_size(label: Label, step: Step, batch: [i16], cut: Size, edit frame: [u8]) {
+  require cut <= batch.size <= max_readings / 2, frame.size >= min_frame_size
+
+  _ = batching_is_ignored(whole_day<32>(label, step, batch, edit frame), batch, cut)
+  _ = batching_is_ignored(whole_day<64>(label, step, batch, edit frame), batch, cut)
+  _ = batching_is_ignored(whole_day<96>(label, step, batch, edit frame), batch, cut)
+  _ = batching_is_ignored(whole_day<128>(label, step, batch, edit frame), batch, cut)
+  _ = batching_is_ignored(whole_day<160>(label, step, batch, edit frame), batch, cut)
+  _ = batching_is_ignored(whole_day<192>(label, step, batch, edit frame), batch, cut)
+  _ = batching_is_ignored(whole_day<224>(label, step, batch, edit frame), batch, cut)
+  _ = batching_is_ignored(whole_day<256>(label, step, batch, edit frame), batch, cut)
+}
