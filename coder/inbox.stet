@@ -78,25 +78,45 @@ pub fn Inbox.missing(self) -> Int? {
 
 // Every fourth sum is held out of the fit. They're spread out so that a lost packet takes only its
 // share of them.
-internal fn is_check(index: SumIndex) -> Bool { index % 4 == 3 }
+fn is_check(index: SumIndex) -> Bool { index % 4 == 3 }
 
 internal fn Inbox.fitting_sums(self) -> List<Sum> {
   claim every sum in result { sum.index % 4 != 3 and @sums[sum.index] == sum.value }
+  claim result == arrived(@sums, false)
 
-  @arrived().filter(sum => not is_check(sum.index))
+  @select(checks: false)
 }
 
 internal fn Inbox.check_sums(self) -> List<Sum> {
   claim every sum in result { sum.index % 4 == 3 and @sums[sum.index] == sum.value }
+  claim result == arrived(@sums, true)
 
-  @arrived().filter(sum => is_check(sum.index))
+  @select(checks: true)
 }
 
-fn Inbox.arrived(self) -> List<Sum> {
+fn Inbox.select(self, checks: Bool) -> List<Sum> {
   var sums = List<Sum>()
   for index, slot in @sums {
-    if slot is some(value) { sums.push(Sum { index, value }) }
+    invariant sums == arrived(@sums[..index], checks)
+
+    if slot is some(value) and is_check(index) == checks { sums.push(Sum { index, value }) }
   }
 
   sums
+}
+
+// Each check sum, or each fitting sum, that has arrived, once and in order.
+pub spec fn arrived(slots: [Int?], checks: Bool) -> [Sum] {
+  claim every sum in result {
+    sum.index < slots.size and (sum.index % 4 == 3) == checks and slots[sum.index] == sum.value
+  }
+
+  if slots.size == 0 or slots.size > max_sums { return [] }
+  index = slots.size - 1
+  earlier = arrived(slots[..index], checks)
+  if slots[index] is some(value) and (index % 4 == 3) == checks {
+    earlier + [Sum { index, value }]
+  } else {
+    earlier
+  }
 }

@@ -3,7 +3,7 @@
 import ../fit/search
 import ../fit/shapes { Term }
 import ./check { Check, Doubt, Tolerance }
-import ./inbox { Inbox, Sum }
+import ./inbox { Inbox, Sum, arrived }
 import ./packet { Heading }
 
 pub data Curve {
@@ -17,6 +17,12 @@ pub data Curve {
 // A caller has to match on this to reach the curve, and so can't overlook the verdict.
 pub type Recovery = reliable(Curve) | unreliable(Curve, Doubt)
 
+pub spec fn Recovery.curve(self) -> Curve {
+  match self {
+    :reliable(curve) | :unreliable(curve, _) => curve
+  }
+}
+
 // The sums that arrived say nothing about the day, so any curve would be made up.
 pub data NothingToFit {}
 
@@ -25,6 +31,25 @@ NothingToFit is Shown {
 }
 
 pub fn recover(inbox: Inbox, tolerance: Tolerance) -> Recovery fails NothingToFit {
+  // The curve is a function of the heading and the fitting sums that arrived, and of nothing else.
+  claim succeeds == (inbox.heading is some(day) and not fit(day, inbox.fitting_sums()).is_empty())
+  claim if succeeds and inbox.heading is some(day) {
+    identical(result.curve().terms, fit(day, inbox.fitting_sums()))
+      and identical(result.curve().values, draw(result.curve().terms, day.readings))
+  }
+
+  // The check is of the very values that are returned, and it alone decides the verdict.
+  claim if succeeds and inbox.heading is some(day) {
+    identical(result.curve().check, check.measure(day, inbox.check_sums(), result.curve().values))
+  }
+
+  claim if succeeds {
+    (result is :reliable(_))
+      == (arrived(inbox.sums, true).size >= 8
+        and result.curve().check.error_bound is some(bound)
+        and bound <= tolerance)
+  }
+
   heading = inbox.heading else fail NothingToFit {}
   terms = fit(heading, inbox.fitting_sums())
   if terms.is_empty() { fail NothingToFit {} }
