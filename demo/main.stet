@@ -1,0 +1,78 @@
+// Sends five made-up vines' days over a radio that drops packets, and draws what comes back.
+
+import random
+import sumcoder { Curve, Encoder, Inbox, Label }
+import ./vines { Kind }
+
+const readings_a_day = 1440
+const rounding_step = 32
+const tolerance = 15.0
+
+fn main() {
+  var rng = random.new(2)
+  for sensor, kind in Kind.all {
+    label = Label { sensor: u16(sensor), day: 1 }
+    readings = vines.day(kind, readings_a_day, edit rng)
+    packets = run_sensor(label, readings)
+    Console.print("Vine {sensor}, {kind.title}")
+    Console.print(
+      "  sent       {packets.sum(bytes => bytes.size)} bytes in place of {2 * readings.size}"
+    )
+    run_receiver(label, packets.filter(_ => not rng.chance(0.15)), readings)
+    Console.print("")
+  }
+}
+
+// A real sensor would add each reading as it took it, and pass each packet to its radio.
+fn run_sensor(label: Label, readings: [i16]) -> List<List<u8>> {
+  var encoder = Encoder<96>.new(label, rounding_step)
+  for reading in readings { encoder.add([reading]) }
+
+  var frame = [u8(0); 51], packets = List<List<u8>>()
+  encoder.send(edit frame, bytes => packets.push(copy bytes))
+  packets
+}
+
+// The true readings are only here to be drawn beside the curve.
+fn run_receiver(label: Label, packets: [List<u8>], truth: [i16]) {
+  var inbox = Inbox.new(label)
+  for bytes in packets {
+    // A bad packet is as good as a lost one, so the rest of the day can still be used.
+    inbox.accept(sumcoder.parse(bytes)) catch e { Log.line("dropped a packet: {e}") }
+  }
+
+  if inbox.missing() is some(count) { Console.print("  lost       {count} sums") }
+  recovery = sumcoder.recover(inbox, tolerance) catch e {
+    Console.print("  no curve   {e}")
+    return
+  }
+
+  match recovery {
+    :reliable(curve) => report("reliable", curve, truth)
+    :unreliable(curve, doubt) => report("UNRELIABLE: {doubt}", curve, truth)
+  }
+}
+
+fn report(verdict: Str, curve: Curve, truth: [i16]) {
+  actual = truth.map(reading => F64(reading))
+  Console.print("  actual     {sparkline(actual, actual)}")
+  Console.print("  recovered  {sparkline(curve.values, actual)}")
+  if curve.check.mismatch is some(mismatch) {
+    error = vines.true_error(curve.values, truth)
+    Console.print("  mismatch   {mismatch.to_fixed(1)} (the true error is {error.to_fixed(1)})")
+  }
+
+  Console.print("  verdict    {verdict}")
+}
+
+// Draws every twentieth value, to the scale of another series.
+fn sparkline(values: [F64], scale: [F64]) -> Text {
+  bars = ["▁", "▂", "▃", "▄", "▅", "▆", "▇", "█"]
+  var low = F64.infinity(), high = -F64.infinity(), line = ""
+  for value in scale { (low, high) = (min(low, value), max(high, value)) }
+  for time in 0..values.size by 20 {
+    line.add(bars[(8.0 * (values[time] - low) / (high - low)).to_int_clamped(0, 7)])
+  }
+
+  line
+}
