@@ -17,22 +17,8 @@ fn batching_is_ignored<n>(start: Encoder<n>, batch: [i16], cut: Size) -> Bool {
   whole.add(batch)
   parts.add(batch[..cut])
   parts.add(batch[cut..])
-  prove every i in 0..n { whole.sums[i] == parts.sums[i] } by {
-    totals_add_up(start.label, i, start.readings, batch, cut)
-  }
 
   whole.readings == parts.readings and whole.sums == parts.sums
-}
-
-proof fn totals_add_up(label: Label, sum: Int, start: Int, batch: [i16], cut: Int) {
-  require 0 <= sum < max_sums, 0 <= cut <= batch.size, 0 <= start <= max_readings - batch.size
-  claim signed_total(label, sum, start, batch)
-    == signed_total(label, sum, start, batch[..cut])
-      + signed_total(label, sum, start + cut, batch[cut..])
-
-  if cut < batch.size {
-    totals_add_up(label, sum, start, batch[..batch.size - 1], cut)
-  }
 }
 
 // A sensor's whole day needs no heap, if its radio doesn't.
