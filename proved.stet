@@ -2,10 +2,10 @@
 
 import ./coder/check { Tolerance }
 import ./coder/inbox { Inbox, arrived }
-import ./coder/recover { recover }
 import ./coder/encoder { Encoder, signed_total }
 import ./coder/packet { Step, min_frame_size }
 import ./coder/pattern { Label, max_readings, max_sums }
+import ./sumcoder { recover }
 
 // Cutting a batch in two changes nothing, whatever came before it. Any batching of a day can be
 // reached by such cuts.

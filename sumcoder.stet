@@ -6,7 +6,7 @@ pub module
 
 import ./coder/check
 import ./coder/encoder
-import ./coder/inbox
+import ./coder/inbox as inboxes
 import ./coder/packet
 import ./coder/pattern
 import ./coder/recover as recovery
@@ -30,11 +30,16 @@ pub type Heading = packet.Heading
 pub type SumCount = pattern.SumCount
 pub type SumIndex = pattern.SumIndex
 pub type BadPacket = packet.BadPacket
-pub type Inbox = inbox.Inbox
-pub type Misfit = inbox.Misfit
+pub type Inbox = inboxes.Inbox
+pub type Misfit = inboxes.Misfit
 
 // Reads a packet that an Encoder sent. The label in its heading says which Inbox it belongs in.
-pub fn parse(bytes: [u8]) -> Packet fails BadPacket { packet.parse(bytes) }
+pub fn parse(bytes: [u8]) -> Packet fails BadPacket {
+  claim same as packet.parse
+  claim never panics
+
+  packet.parse(bytes)
+}
 
 pub type Tolerance = check.Tolerance
 pub type Recovery = recovery.Recovery
@@ -47,6 +52,14 @@ pub type NothingToFit = recovery.NothingToFit
 
 // Fits a curve to the sums that have arrived. It's reliable only if the check sums show that its
 // root-mean-square error is within the tolerance. That error includes the sensor's own noise.
-pub fn recover(day: Inbox, tolerance: Tolerance) -> Recovery fails NothingToFit {
-  recovery.recover(day, tolerance)
+pub fn recover(inbox: Inbox, tolerance: Tolerance) -> Recovery fails NothingToFit {
+  claim same as recovery.recover
+  claim if succeeds {
+    (result is :reliable(_))
+      == (inboxes.arrived(inbox.sums, true).size >= 8
+        and result.curve().check.error_bound is some(bound)
+        and bound <= tolerance)
+  }
+
+  recovery.recover(inbox, tolerance)
 }

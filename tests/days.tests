@@ -87,6 +87,13 @@ test "nearly every day comes back from half of its sums, and with few terms" {
   expect found >= 19
 }
 
+test "the verdict turns exactly where the tolerance meets the error bound" {
+  inbox = inbox_of(packets_of(vine, made_up(each(Kind.canopy, Kind.loose_wire), 1)))
+  bound = curve_of(recover(inbox, 0.0)).check.error_bound else panic("32 check sums arrived")
+  expect recover(inbox, bound) is :reliable(_)
+  expect recover(inbox, F64.from_bits(bound.bits() - 1)) is :unreliable(_, :over_tolerance)
+}
+
 test "noise is marked unreliable" (seed: u16) {
   packets = packets_of(Label { sensor: seed, day: 1 }, made_up(:loose_wire, seed, 200))
   expect recover(inbox_of(packets), 100.0) is :unreliable(_, :over_tolerance)
