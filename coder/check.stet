@@ -5,7 +5,7 @@
 
 import ./inbox { Sum }
 import ./packet { Heading }
-import ./pattern { SumIndex }
+import ./pattern { Label, SumIndex, max_readings }
 
 // Two equal errors cancel in half of all sums, so a handful of sums can miss them altogether. With
 // eight, that happens one time in 256.
@@ -40,10 +40,28 @@ internal fn measure(heading: Heading, checks: [Sum], curve: [F64]) -> Check {
   claim (result.mismatch is none) == checks.is_empty()
   claim (result.error_bound is none) == (checks.size < 8)
 
+  // The mismatch is the root mean square of what the curve misses each sum by, for each reading.
+  claim if result.mismatch is some(measured) {
+    identical(
+      measured,
+      (squared_misses(heading.label, checks, curve) / F64(checks.size) / F64(curve.size)).sqrt(),
+    )
+  }
+
+  // The bound allows for a whole half step of rounding in every sum, and then for chance.
+  claim if result.mismatch is some(measured) and result.error_bound is some(bound) {
+    identical(
+      bound,
+      (measured + F64(heading.step) / 2.0 / F64(curve.size).sqrt()) * margin(checks.size),
+    )
+  }
+
   if checks.is_empty() { return Check { sums: 0, mismatch: none, error_bound: none } }
 
   var squares = 0.0
-  for sum in checks {
+  for done, sum in checks {
+    invariant identical(squares, squared_misses(heading.label, checks[..done], curve))
+
     squares += (F64(sum.value) - predicted(heading, sum.index, curve)).powi(2)
   }
 
@@ -71,9 +89,12 @@ internal fn Check.doubt(self, tolerance: Tolerance) -> Doubt? {
 // none of the fit's tuned code, so that a mistake there can't vouch for itself.
 fn predicted(heading: Heading, index: SumIndex, curve: [F64]) -> F64 {
   require curve.size == heading.readings
+  claim identical(result, curve_total(heading.label, index, curve))
 
   var total = 0.0
   for time, value in curve {
+    invariant identical(total, curve_total(heading.label, index, curve[..time]))
+
     total += value * F64(1 - 2 * Int(pattern.subtracts(heading.label, index, u16(time))))
   }
 
@@ -86,4 +107,19 @@ fn predicted(heading: Heading, index: SumIndex, curve: [F64]) -> F64 {
 fn margin(checks: Size) -> F64 {
   variance = 2.0 / (9.0 * F64(checks))
   (1.0 - variance - 2.576 * variance.sqrt()).pow(-1.5)
+}
+
+// The total of the squared differences between some sums and the curve's.
+spec fn squared_misses(label: Label, sums: [Sum], curve: [F64]) -> F64 {
+  last = sums.last() else return 0.0
+  miss = F64(last.value) - curve_total(label, last.index, curve)
+  squared_misses(label, sums[..sums.size - 1], curve) + miss.powi(2)
+}
+
+// The curve's values, added up with one sum's signs.
+spec fn curve_total(label: Label, sum: SumIndex, curve: [F64]) -> F64 {
+  time = curve.size - 1
+  if not (0 <= time < max_readings) { return 0.0 }
+  sign = if pattern.subtracts(label, sum, u16(time)) { -1 } else { 1 }
+  curve_total(label, sum, curve[..time]) + curve[time] * F64(sign)
 }

@@ -1,5 +1,5 @@
 import ./encoder { Encoder }
-import ./pattern { Label }
+import ./packet { Step }
 
 const day = Heading { label: Label { sensor: 7, day: 100 }, readings: 16, step: 1, sum_count: 256 }
 
@@ -41,6 +41,37 @@ test "coarse rounding can't hide an error" {
   expect check.mismatch == 0.0 and check.doubt(100.0) == :over_tolerance
 }
 
+test "the bound covers an error that rounding hides completely" {
+  // One reading is just under half a step and the rest are 0, so every sum rounds to 0.
+  (step, size) = each((3, 1), (4001, 16), (65_535, 1440))
+  heading = Heading { ..day, step, readings: size }
+  error = F64(step / 2) / F64(size).sqrt()
+  count = each(8, 64)
+  check = measure(heading, zeros(count), List.filled(size, 0.0))
+  expect check.mismatch == 0.0
+
+  // The margin for chance comes on top, and nothing else does.
+  bound = check.error_bound else panic("there are enough sums")
+  expect 1.0 <= bound / (error * margin(count)) <= F64(step) / F64(step - 1) + 1e-12
+}
+
+test "rounding never gives a lower bound than exact sums would" (
+  label: Label,
+  step: Step,
+  samples: [(i16, i16); 3],
+) {
+  var encoder = Encoder<32>.new(label, step)
+  encoder.add(samples.map(sample => sample.0))
+  curve = samples.map(sample => F64(sample.1))
+  heading = Heading { label, readings: 3, step, sum_count: 32 }
+  exact = zeros(8).map(sum => Sum { ..sum, value: encoder.sums[sum.index] })
+  rounded = exact.map(sum => Sum { ..sum, value: packet.round(i32(sum.value), step) * step })
+
+  mismatch = measure(heading, exact, curve).mismatch else panic("there are sums")
+  bound = measure(heading, rounded, curve).error_bound else panic("there are enough sums")
+  expect bound >= mismatch * margin(8) * (1.0 - 1e-12)
+}
+
 test "a curve that isn't finite fails" {
   curve = flat(each(F64.nan(), F64.infinity()))
   expect measure(day, zeros(8), curve).doubt(F64.max_value()) == :over_tolerance
@@ -49,6 +80,10 @@ test "a curve that isn't finite fails" {
 test "the margin agrees with a table of chi-squared" {
   (checks, quantile) = each((8, 1.344), (24, 9.886), (60, 35.534))
   expect 0.999 < margin(checks) / (F64(checks) / quantile).sqrt() < 1.03
+}
+
+test "the margin always widens the bound, and less with more sums" {
+  for checks in min_checks..64 { expect margin(checks) > margin(checks + 1) > 1.28 }
 }
 
 test "an error just over the tolerance passes about one time in 100 at most" {
