@@ -13,6 +13,8 @@
 //             The rounded sum is its code times the step
 //   4 bytes   the CRC-32 of the format's name followed by the bytes above
 
+part layout
+
 import crc
 import ./pattern { Label, SumCount, SumIndex, block_size, max_readings, max_sums }
 
@@ -76,6 +78,10 @@ pub fn write_all<E>(heading: Heading, sums: [i32], edit frame: [u8], transmit: f
 
 fn write(heading: Heading, first: SumIndex, run: [i32], width: Width, edit out: [u8]) {
   require 1 <= run.size <= max_sums - first, out.size == packet_size(run.size, width)
+  proved require first + run.size <= heading.sum_count
+  proved require every sum in run { fits(round(sum, heading.step), width) }
+  claim has_header(out, heading, first, run.size)
+  claim every i, sum in run { has_code(out, i, round(sum, heading.step)) }
 
   out.store_le16(0, heading.label.sensor)
   out.store_le16(2, heading.label.day)
@@ -88,7 +94,17 @@ fn write(heading: Heading, first: SumIndex, run: [i32], width: Width, edit out: 
 
   end = out.size - checksum_size
   out[header_size..end].fill(0)
+  spec header = out[..header_size]
   for i, sum in run {
+    invariant out[..header_size] == header
+    invariant every bit in i * width..8 * (end - header_size) {
+      not is_set(out[header_size..end], bit)
+    }
+
+    invariant every j in 0..i {
+      holds_code(out[header_size..end], j * width, width, round(run[j], heading.step))
+    }
+
     put_code(edit out[header_size..end], i * width, width, round(sum, heading.step))
   }
 
@@ -96,6 +112,15 @@ fn write(heading: Heading, first: SumIndex, run: [i32], width: Width, edit out: 
 }
 
 pub fn parse(bytes: [u8]) -> Packet fails BadPacket {
+  claim succeeds == is_packet(bytes)
+  claim if succeeds {
+    has_header(bytes, result.heading, result.first, result.codes.size)
+  }
+
+  claim if succeeds {
+    every i, code in result.codes { has_code(bytes, i, code) }
+  }
+
   if bytes.size < packet_size(1, 1) { fail :too_short }
   end = bytes.size - checksum_size
   if bytes.load_le32(end) != checksum(bytes[..end]) { fail :wrong_checksum }
@@ -124,8 +149,13 @@ fn checksum(bytes: [u8]) -> u32 { crc.crc32(crc.crc32(0, format_name), bytes) }
 
 // Returns the fewest bits that hold the code of each sum.
 fn width_needed(sums: [i32], step: Step) -> Width {
+  claim every sum in sums { fits(round(sum, step), result) }
+
   var largest = u32(0)
-  for sum in sums {
+  for done, sum in sums {
+    invariant largest < 1 << 31
+    invariant every earlier in sums[..done] { -Int(largest) - 1 <= round(earlier, step) <= largest }
+
     code = round(sum, step)
     largest = max(largest, u32(if code < 0 { ~code } else { code }))
   }
@@ -136,9 +166,27 @@ fn width_needed(sums: [i32], step: Step) -> Width {
 // Writes a code to bits that are all clear.
 fn put_code(edit packed: [u8], first_bit: Size, width: Width, code: i32) {
   require first_bit + width <= 8 * packed.size
+  proved require fits(code, width)
+  proved require every bit in first_bit..first_bit + width { not is_set(packed, bit) }
+  claim holds_code(packed, first_bit, width, code)
+  claim every bit in 0..8 * packed.size {
+    is_set(packed, bit)
+      == (is_set(old packed, bit) or bit < first_bit + width and code_bit(code, bit - first_bit))
+  }
 
   var bits = (u64(u32.wrap(code)) & ((u64(1) << width) - 1)) << (first_bit % 8)
   for at in first_bit / 8..(first_bit + width + 7) / 8 {
+    invariant every k in 0..64 {
+      has_bit(bits, k)
+        == (8 * at + k < first_bit + width and code_bit(code, 8 * at + k - first_bit))
+    }
+
+    invariant every bit in 0..8 * packed.size {
+      is_set(packed, bit)
+        == (is_set(old packed, bit)
+          or bit < min(8 * at, first_bit + width) and code_bit(code, bit - first_bit))
+    }
+
     packed[at] |= u8.wrap(bits)
     bits >>= 8
   }
@@ -146,12 +194,26 @@ fn put_code(edit packed: [u8], first_bit: Size, width: Width, code: i32) {
 
 fn code_at(packed: [u8], first_bit: Size, width: Width) -> i32 {
   require first_bit + width <= 8 * packed.size
+  claim holds_code(packed, first_bit, width, result)
 
   var bits = u64(0)
   for at in reverse first_bit / 8..(first_bit + width + 7) / 8 {
+    invariant every k in 0..64 {
+      if 8 * at + k < first_bit + width { has_bit(bits, k) == is_set(packed, 8 * at + k) }
+    }
+
     bits = (bits <<% 8) | u64(packed[at])
   }
 
-  // Moving the code to the top of a word and back drops its neighbors, and extends its sign.
-  i32.wrap((bits >> (first_bit % 8)) <<% (max_width - width)) >> (max_width - width)
+  signed_field(bits, first_bit % 8, width)
+}
+
+// Moving the field to the top of a word and back drops its neighbors, and extends its sign.
+inline fn signed_field(bits: u64, offset: Int, width: Width) -> i32 {
+  require 0 <= offset < 8
+  claim every k in 0..32 {
+    code_bit(result, k) == has_bit(bits, offset + min(k, width - 1))
+  }
+
+  i32.wrap((bits >> offset) <<% (max_width - width)) >> (max_width - width)
 }

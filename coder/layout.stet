@@ -1,0 +1,62 @@
+// The format at the top of packet.stet, restated for proofs. It spells out its own offsets and
+// sizes, so that a slip in the code's can't change it too.
+
+part of packet
+
+// Whether the bytes have a possible header, the size that it gives, and the right checksum.
+pub spec fn is_packet(bytes: [u8]) -> Bool {
+  bytes.size > 16
+    and bytes.load_le16(4) >= 1
+    and bytes.load_le16(6) >= 1
+    and 1 <= bytes[8] <= 8
+    and bytes[9] <= bytes[10] < 32 * bytes[8]
+    and 1 <= bytes[11] <= 32
+    and bytes.size == 16 + ((bytes[10] - bytes[9] + 1) * bytes[11] + 7) / 8
+    and bytes.load_le32(bytes.size - 4)
+      == crc.crc32_of(crc.crc32_of(0, "sumcoder 1"), bytes[..bytes.size - 4])
+}
+
+// Whether the bytes are a packet with this heading, for this many sums from the first.
+pub spec fn has_header(bytes: [u8], heading: Heading, first: Int, count: Int) -> Bool {
+  is_packet(bytes)
+    and bytes.load_le16(0) == heading.label.sensor
+    and bytes.load_le16(2) == heading.label.day
+    and bytes.load_le16(4) == heading.readings
+    and bytes.load_le16(6) == heading.step
+    and 32 * bytes[8] == heading.sum_count
+    and bytes[9] == first
+    and bytes[10] == first + count - 1
+}
+
+// Whether a packet has this code at a place among its codes.
+pub spec fn has_code(bytes: [u8], place: Int, code: i32) -> Bool {
+  bytes.size > 16 and holds_code(bytes[12..bytes.size - 4], place * bytes[11], bytes[11], code)
+}
+
+// Whether some bits are a code in two's complement, where the last stands for all higher ones.
+spec fn holds_code(bytes: [u8], first_bit: Int, width: Int, code: i32) -> Bool {
+  every k in 0..32 {
+    code_bit(code, k) == is_set(bytes, first_bit + min(k, width - 1))
+  }
+}
+
+spec fn fits(code: i32, width: Width) -> Bool { -(1 << (width - 1)) <= code < 1 << (width - 1) }
+
+spec fn is_set(bytes: [u8], bit: Int) -> Bool {
+  0 <= bit < 8 * bytes.size and has_bit(bytes[bit / 8], bit % 8)
+}
+
+spec fn code_bit(code: i32, k: Int) -> Bool { has_bit32(u32.wrap(code), k) }
+
+proof fn same_bits_are_one_code(a: i32, b: i32) {
+  require every k in 0..32 { code_bit(a, k) == code_bit(b, k) }
+  claim a == b by bits
+}
+
+// A packet can be read in only one way.
+pub proof fn code_is_unique(bytes: [u8], place: Int, a: i32, b: i32) {
+  require has_code(bytes, place, a), has_code(bytes, place, b)
+  claim a == b
+
+  same_bits_are_one_code(a, b)
+}
