@@ -3,9 +3,9 @@
 import ./coder/check { Tolerance }
 import ./coder/inbox { Inbox, arrived }
 import ./coder/encoder { Encoder, signed_total }
-import ./coder/packet { Step, min_frame_size }
+import ./coder/packet { Heading, Step, min_frame_size }
 import ./coder/pattern { Label, max_readings, max_sums }
-import ./sumcoder { recover }
+import ./sumcoder { parse, recover }
 
 // Cutting a batch in two changes nothing, whatever came before it. Any batching of a day can be
 // reached by such cuts.
@@ -21,10 +21,17 @@ fn batching_is_ignored<n>(start: Encoder<n>, batch: [i16], cut: Size) -> Bool {
   whole.readings == parts.readings and whole.sums == parts.sums
 }
 
-// A sensor's whole day needs no heap, if its radio doesn't.
+// A sensor's whole day needs no heap, if its radio doesn't, and its sums are those of its label.
 fn whole_day<n>(label: Label, step: Step, batch: [i16], edit frame: [u8]) -> Encoder<n> {
   require frame.size >= min_frame_size
   claim never allocates
+  claim succeeds == (1 <= batch.size <= 65_535)
+  claim if succeeds {
+    result.label == label
+      and result.step == step
+      and result.readings == batch.size
+      and every i in 0..n { result.sums[i] == signed_total(label, i, 0, batch) }
+  }
 
   var day = Encoder<n>.new(label, step)
   day.add(batch)
@@ -32,18 +39,115 @@ fn whole_day<n>(label: Label, step: Step, batch: [i16], edit frame: [u8]) -> Enc
   day
 }
 
+// Sends a day over a radio that loses, repeats and reorders packets. The arrivals are the numbers
+// of those that get through, and a number that no packet has is skipped.
+fn received<n>(day: Encoder<n>, edit frame: [u8], arrivals: [Size]) -> Inbox {
+  require day.readings > 0, frame.size >= min_frame_size
+
+  // No packet is refused, and the inbox holds nothing but this day.
+  claim succeeds and is_inbox_of(day, result)
+
+  // If no packet is lost, no sum is.
+  claim if succeeds and every number in 0..n { arrivals.has(number) } {
+    every i in 0..n { result.sums[i] is not none }
+  }
+
+  packets = sent(day, edit frame)
+  var inbox = Inbox.new(day.label)
+  for done, number in arrivals {
+    invariant inbox.label == day.label and is_inbox_of(day, inbox)
+    invariant every i in 0..n {
+      inbox.sums[i] is none or inbox.sums[i] == packet.round(day.sums[i], day.step) * day.step
+    }
+
+    invariant every earlier in arrivals[..done] {
+      if earlier < packets.size {
+        every i in Int(packets[earlier][9])..packets[earlier][10] + 1 { inbox.sums[i] is not none }
+      }
+    }
+
+    if number >= packets.size { continue }
+    parsed = parse(packets[number])
+    prove every i, code in parsed.codes {
+      code == packet.round(day.sums[parsed.first + i], day.step)
+    } by {
+      packet.code_is_unique(
+        packets[number],
+        i,
+        code,
+        packet.round(day.sums[parsed.first + i], day.step),
+      )
+    }
+
+    inbox.accept(parsed)
+  }
+
+  prove every number, bytes in packets {
+    if arrivals.has(number) {
+      every i in Int(bytes[9])..bytes[10] + 1 { inbox.sums[i] is not none }
+    }
+  }
+
+  inbox
+}
+
+// Whether each sum in the inbox is within half a step of the encoder's, under its heading.
+spec fn is_inbox_of<n>(day: Encoder<n>, inbox: Inbox) -> Bool {
+  (inbox.heading is none or inbox.heading == heading_of(day)) and every i, slot in inbox.sums {
+    if slot is some(sum) {
+      inbox.heading is not none and i < n and 2 * (sum - day.sums[i]).abs() <= day.step
+    }
+  }
+}
+
+spec fn heading_of<n>(day: Encoder<n>) -> Heading {
+  require day.readings > 0
+
+  Heading { label: day.label, readings: day.readings, step: day.step, sum_count: n }
+}
+
+// Returns the packets that an encoder sends.
+fn sent<n>(day: Encoder<n>, edit frame: [u8]) -> List<List<u8>> {
+  require day.readings > 0, frame.size >= min_frame_size
+  claim succeeds and result.size <= n
+  claim succeeds and every bytes in result { packet.carries(bytes, heading_of(day), day.sums) }
+
+  // Bytes 9 and 10 are the indexes of a packet's first and last sums.
+  claim succeeds and every i in 0..n {
+    any bytes in result { bytes[9] <= i <= bytes[10] }
+  }
+
+  var packets = List<List<u8>>()
+  day.send(edit frame, bytes => {
+    invariant every earlier in packets { packet.carries(earlier, heading_of(day), day.sums) }
+
+    packets.push(copy bytes)
+  })
+
+  packets
+}
+
 // Code with a size parameter is proved only at the sizes that it's called with, so this has all.
 pub fn at_every_size(label: Label, step: Step, batch: [i16], cut: Size, edit frame: [u8]) {
   require cut <= batch.size <= max_readings / 2, frame.size >= min_frame_size
 
-  _ = batching_is_ignored(whole_day<32>(label, step, batch, edit frame), batch, cut)
-  _ = batching_is_ignored(whole_day<64>(label, step, batch, edit frame), batch, cut)
-  _ = batching_is_ignored(whole_day<96>(label, step, batch, edit frame), batch, cut)
-  _ = batching_is_ignored(whole_day<128>(label, step, batch, edit frame), batch, cut)
-  _ = batching_is_ignored(whole_day<160>(label, step, batch, edit frame), batch, cut)
-  _ = batching_is_ignored(whole_day<192>(label, step, batch, edit frame), batch, cut)
-  _ = batching_is_ignored(whole_day<224>(label, step, batch, edit frame), batch, cut)
-  _ = batching_is_ignored(whole_day<256>(label, step, batch, edit frame), batch, cut)
+  at_size<32>(label, step, batch, cut, edit frame)
+  at_size<64>(label, step, batch, cut, edit frame)
+  at_size<96>(label, step, batch, cut, edit frame)
+  at_size<128>(label, step, batch, cut, edit frame)
+  at_size<160>(label, step, batch, cut, edit frame)
+  at_size<192>(label, step, batch, cut, edit frame)
+  at_size<224>(label, step, batch, cut, edit frame)
+  at_size<256>(label, step, batch, cut, edit frame)
+}
+
+// Each function here is proved for all of its own arguments, and not just for these.
+fn at_size<n>(label: Label, step: Step, batch: [i16], cut: Size, edit frame: [u8]) {
+  require cut <= batch.size <= max_readings / 2, frame.size >= min_frame_size
+
+  day = whole_day<n>(label, step, batch, edit frame)
+  _ = batching_is_ignored(day, batch, cut)
+  _ = received(day, edit frame, [cut])
 }
 
 // Two inboxes that differ only in their check sums, or in which of those arrived, give one curve.

@@ -35,6 +35,7 @@ pub type Encoder<n> {
 pub fn Encoder.new<n>(label: Label, step: Step) -> Encoder<n> {
   require block_size <= n <= max_sums, n % block_size == 0
   claim never allocates
+  claim result.label == label and result.step == step
   claim result.readings == 0 and every sum in result.sums { sum == 0 }
 
   Encoder { label, step, readings: 0, sums: [i32(0); n] }

@@ -30,6 +30,7 @@ pub type Inbox {
 }
 
 pub fn Inbox.new(label: Label) -> Inbox {
+  claim result.label == label and result.heading is none
   claim every sum in result.sums { sum is none }
 
   Inbox { label, heading: none, sums: [none; max_sums] }
@@ -46,6 +47,7 @@ pub fn Inbox.accept(edit self, packet: Packet) fails Misfit {
         (old @sums)[i] is none or (old @sums)[i] == value_in(packet, i)
       })
 
+  claim @label == old @label
   claim if fails { identical(self, old self) } else { @heading == packet.heading }
   claim if succeeds {
     every i in 0..max_sums {

@@ -60,3 +60,13 @@ pub proof fn code_is_unique(bytes: [u8], place: Int, a: i32, b: i32) {
 
   same_bits_are_one_code(a, b)
 }
+
+// Whether the bytes are a packet of this day, which holds the rounded sums that its header names.
+pub spec fn carries(bytes: [u8], heading: Heading, sums: [i32]) -> Bool {
+  bytes.size > 16
+    and has_header(bytes, heading, bytes[9], bytes[10] - bytes[9] + 1)
+    and sums.size == heading.sum_count
+    and every i in Int(bytes[9])..bytes[10] + 1 {
+      has_code(bytes, i - bytes[9], round(sums[i], heading.step))
+    }
+}
