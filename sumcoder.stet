@@ -61,5 +61,18 @@ pub fn recover(inbox: Inbox, tolerance: Tolerance) -> Recovery fails NothingToFi
         and bound <= tolerance)
   }
 
+  claim if succeeds {
+    (result is :unreliable(_, :too_few_checks)) == (inboxes.arrived(inbox.sums, true).size < 8)
+  }
+
+  // There's a value for each reading, and it's just what the terms add up to.
+  claim if succeeds {
+    inbox.heading is some(day)
+      and result.curve().values.size == day.readings
+      and every time, value in result.curve().values {
+        identical(value, recovery.total_at(result.curve().terms, time, day.readings))
+      }
+  }
+
   recovery.recover(inbox, tolerance)
 }

@@ -78,6 +78,7 @@ internal fn measure(heading: Heading, checks: [Sum], curve: [F64]) -> Check {
 // Returns why the curve can't be relied on, or none if it can.
 internal fn Check.doubt(self, tolerance: Tolerance) -> Doubt? {
   claim (result is none) == (@error_bound is some(limit) and limit <= tolerance)
+  claim (result == :too_few_checks) == (@error_bound is none)
 
   bound = @error_bound else return :too_few_checks
 

@@ -28,6 +28,9 @@ pub type Inbox {
   // A sum is none until it arrives, which is different from being 0.
   pub readonly sums: [Int?; max_sums],
 }
+  // It only ever holds its own label's day, and sums that the day has.
+  claim if @heading is some(day) { day.label == @label }
+  claim every i, sum in @sums { sum is none or @heading is some(day) and i < day.sum_count }
 
 pub fn Inbox.new(label: Label) -> Inbox {
   claim result.label == label and result.heading is none
@@ -74,6 +77,12 @@ spec fn value_in(packet: Packet, index: Int) -> Int {
 
 // Returns how many sums are yet to arrive, or none if no packet has said how many there are.
 pub fn Inbox.missing(self) -> Int? {
+  claim (result is none) == (@heading is none)
+  claim if @heading is some(day) { result == @sums[..day.sum_count].count(sum => sum is none) }
+  claim if @heading is some(day) {
+    (result == 0) == every i in 0..day.sum_count { @sums[i] is not none }
+  }
+
   heading = try @heading
   @sums[..heading.sum_count].count(sum => sum is none)
 }

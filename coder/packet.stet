@@ -56,6 +56,7 @@ BadPacket is Shown {
 // favors neither sign.
 pub fn round(sum: i32, step: Step) -> i32 {
   claim 2 * (result * step - sum).abs() <= step
+  claim if 2 * (result * step - sum).abs() == step { (result * step).abs() > Int(sum).abs() }
 
   steps = (Int(sum).abs() + step / 2) / step
   i32(if sum < 0 { -steps } else { steps })

@@ -68,8 +68,16 @@ fn fit(heading: Heading, sums: [Sum]) -> List<Term> {
 }
 
 fn draw(terms: [Term], readings: Size) -> List<F64> {
+  claim result.size == readings
+  claim every time, value in result { identical(value, total_at(terms, time, readings)) }
+
   List.filled_by(
     readings,
     time => terms.sum(term => term.amount * term.shape.value(time, readings)),
   )
+}
+
+// What the terms add up to at one reading.
+pub spec fn total_at(terms: [Term], time: Size, readings: Size) -> F64 {
+  terms.sum(term => term.amount * term.shape.value(time, readings))
 }

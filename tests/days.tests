@@ -60,6 +60,16 @@ test "a flat day comes back flat, however short or extreme" {
   expect true_error(curve.values, readings) <= 2.0
 }
 
+test "a curve isn't limited to the range of a reading" {
+  // The nearest multiples of the step are beyond it.
+  var encoder = Encoder<32>.new(vine, 20_000), inbox = Inbox.new(vine), frame = [u8(0); 51]
+  reading = i16(each(-32_768, 32_767))
+  encoder.add([reading])
+  encoder.send(edit frame, bytes => inbox.accept(sumcoder.parse(bytes)))
+  [value] = curve_of(recover(inbox, 15.0)).values else panic("there's one reading")
+  expect value.is_near(40_000.0 * F64(reading.sign()), 1e-9)
+}
+
 test "an orchard's days come back, and the mismatch is near the true error" {
   readings = made_up(each(Kind.canopy, Kind.soil, Kind.sap), 1)
   :reliable(curve) = recover(inbox_of(packets_of(vine, readings)), 15.0) else panic("unreliable")
