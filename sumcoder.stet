@@ -65,6 +65,10 @@ pub fn recover(inbox: Inbox, tolerance: Tolerance) -> Recovery fails NothingToFi
     (result is :unreliable(_, :too_few_checks)) == (inboxes.arrived(inbox.sums, true).size < 8)
   }
 
+  claim if succeeds {
+    2 * result.curve().terms.size <= inboxes.arrived(inbox.sums, false).size
+  }
+
   // There's a value for each reading, and it's just what the terms add up to.
   claim if succeeds {
     inbox.heading is some(day)

@@ -23,7 +23,7 @@ pub spec fn Recovery.curve(self) -> Curve {
   }
 }
 
-// The sums that arrived say nothing about the day, so any curve would be made up.
+// The sums that arrived say too little about the day, so any curve would be made up.
 pub data NothingToFit {}
 
 NothingToFit is Shown {
@@ -64,6 +64,8 @@ pub fn recover(inbox: Inbox, tolerance: Tolerance) -> Recovery fails NothingToFi
 }
 
 fn fit(heading: Heading, sums: [Sum]) -> List<Term> {
+  claim 2 * result.size <= sums.size
+
   search.fit(heading, sums.map(sum => sum.index), sums.map(sum => F64(sum.value)))
 }
 

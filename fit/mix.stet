@@ -48,6 +48,8 @@ internal fn Mix.can_add(self, catalog: Catalog, id: Size) -> Bool {
 
 // Adds a shape as the last member. It needs can_add, or a gain above 0.
 internal fn Mix.add(edit self, catalog: Catalog, id: Size) {
+  claim @size() == (old self).size() + 1
+
   sums = catalog.sums(id)
 
   // A second pass removes the rounding error of the first.
@@ -75,6 +77,8 @@ internal fn Mix.add(edit self, catalog: Catalog, id: Size) {
 }
 
 internal fn Mix.remove(edit self, place: Size) {
+  claim @size() == (old self).size() - 1
+
   (amount, novelty) = @share_of(place)
   leaver = @members.remove(place)
   for edit member in @members {
@@ -123,6 +127,8 @@ inline fn gain(product: F64, novelty: F64, energy: F64) -> F64 {
 inline fn is_novel(novelty: F64, energy: F64) -> Bool { novelty > least_novelty * (energy + 1.0) }
 
 internal fn Mix.terms(self, catalog: Catalog) -> List<Term> {
+  claim result.size == @size()
+
   // A second pass fits what rounding left over from the first.
   var amounts = List.filled(@members.size, 0.0), left = copy @target
   for _ in 0..2 {

@@ -45,11 +45,13 @@ data Answer { cost: F64, terms: List<Term> }
 // A shape that could join a mix, and what the mix would then cost.
 data Offer { id: Size, cost: F64 }
 
-// Fits the values of the sums with these indexes. It returns no terms if the sums say nothing about
-// the day's level, as when there are none.
+// Fits the values of the sums with these indexes. It returns no terms if there are fewer than two,
+// since a level explains any one sum exactly, or if they say nothing about the day's level.
 pub fn fit(heading: Heading, indexes: [SumIndex], values: [F64]) -> List<Term> {
   require indexes.size == values.size
+  claim 2 * result.size <= values.size
 
+  if values.size < 2 { return [] }
   catalog = Catalog.new(Signs.new(heading.label, heading.readings, indexes))
   var mix = Mix.new(catalog, values)
   if not mix.can_add(catalog, 0) { return [] }
@@ -71,6 +73,8 @@ pub fn fit(heading: Heading, indexes: [SumIndex], values: [F64]) -> List<Term> {
 
 // Leaves at least half of the mix's room for the search to fill.
 fn Problem.add_slowest(self, edit mix: Mix, waves: Size) {
+  claim if @has_room_for(old mix) { @has_room_for(mix) }
+
   for id in @catalog.first_wave()..min(@catalog.first_wave() + waves, @catalog.size()) {
     if mix.size() < @most_terms() / 2 and mix.can_add(@catalog, id) { mix.add(@catalog, id) }
   }
@@ -78,6 +82,9 @@ fn Problem.add_slowest(self, edit mix: Mix, waves: Size) {
 
 // Adds the best shape or pulse again and again, until that has stopped paying.
 fn Problem.grow(self, edit mix: Mix, edit best: Answer, edit gains: [F64]) {
+  proved require @has_room_for(mix) and 2 * best.terms.size <= @sum_count
+  claim @has_room_for(mix) and 2 * best.terms.size <= @sum_count
+
   var lowest = @consider(mix, edit best), misses = 0
   while misses < patience and mix.size() < @most_terms() {
     offer = @best_offer(mix, none, edit gains) else break
@@ -91,6 +98,9 @@ fn Problem.grow(self, edit mix: Mix, edit best: Answer, edit gains: [F64]) {
 
 // Drops the least useful member again and again, since later shapes make some early ones needless.
 fn Problem.prune(self, edit mix: Mix, edit best: Answer, edit gains: [F64]) {
+  proved require @has_room_for(mix) and 2 * best.terms.size <= @sum_count
+  claim @has_room_for(mix) and 2 * best.terms.size <= @sum_count
+
   while mix.size() > 1 {
     (error, prices) = (mix.error(), @prices_of(mix))
     var weakest = 1, lowest = F64.infinity()
@@ -116,6 +126,8 @@ fn Problem.consider(self, mix: Mix, edit best: Answer) -> F64 {
 // Adds the two steps of the strongest pulse if that seems to cost less than a limit. Returns
 // whether the mix grew.
 fn Problem.add_pulse(self, edit mix: Mix, limit: F64) -> Bool {
+  claim if result { @has_room_for(mix) } else { mix.size() == (old mix).size() }
+
   size = mix.size()
   if size + 2 > @most_terms() { return false }
   found = pulse.strongest(mix.products[..@catalog.first_wave()]) else return false
@@ -123,7 +135,9 @@ fn Problem.add_pulse(self, edit mix: Mix, limit: F64) -> Bool {
   prices = @prices_of(mix) + @price(found.start) + @price(found.end)
   if @cost(size + 2, error, prices) >= limit { return false }
 
-  for id in [found.start, found.end] {
+  for tried, id in [found.start, found.end] {
+    invariant size <= mix.size() <= size + tried
+
     if mix.can_add(@catalog, id) { mix.add(@catalog, id) }
   }
 
@@ -133,6 +147,8 @@ fn Problem.add_pulse(self, edit mix: Mix, limit: F64) -> Bool {
 // Replaces members with better shapes for as long as that lowers the cost. An early step is seldom
 // in quite the right place, since it was chosen while the rest of the day was unexplained.
 fn Problem.trade(self, edit mix: Mix, edit gains: [F64]) {
+  claim mix.size() == (old mix).size()
+
   var cost = @cost_of(mix), settled = 0
 
   // The level stays in place 0. The others are tried in turn, until none of them can be bettered.
@@ -177,6 +193,8 @@ fn Problem.best_offer(self, mix: Mix, leaving: Size?, edit gains: [F64]) -> Offe
 
 // With more shapes than half the sums, two different mixes could explain the same sums exactly.
 fn Problem.most_terms(self) -> Size { @sum_count / 2 }
+
+spec fn Problem.has_room_for(self, mix: Mix) -> Bool { 2 * mix.size() <= @sum_count }
 
 fn Problem.cost_of(self, mix: Mix) -> F64 { @cost(mix.size(), mix.error(), @prices_of(mix)) }
 
