@@ -70,3 +70,18 @@ pub spec fn carries(bytes: [u8], heading: Heading, sums: [i32]) -> Bool {
       has_code(bytes, i - bytes[9], round(sums[i], heading.step))
     }
 }
+
+// However one byte of a packet is damaged, what's left isn't a packet.
+pub proof fn damaged_byte_shows(bytes: [u8], at: Size, byte: u8) {
+  require is_packet(bytes), at < bytes.size, byte != bytes[at]
+  claim not is_packet(bytes.with_item_at(at, byte))
+
+  end = bytes.size - 4
+  damaged = bytes.with_item_at(at, byte)
+  if at < end {
+    prove damaged[..end] == bytes[..end].with_item_at(at, byte)
+    crc.crc32_shows_change(crc.crc32_of(0, "sumcoder 1"), bytes[..end], at, byte)
+  } else {
+    prove damaged[..end] == bytes[..end]
+  }
+}
