@@ -1,0 +1,98 @@
+// Runs thousands of days through the optimized code. It checks the rates that the README gives, and
+// that the error bound holds on days that the search wasn't made for.
+
+import random { Rng }
+import sumcoder { Encoder, Inbox, Label, NothingToFit }
+import ../demo/vines { Kind }
+
+data Outcome { is_reliable: Bool, error: F64, bound: F64? }
+
+type Broken { rule: Text }
+
+Broken is Shown {
+  fn text(self) -> Text { @rule }
+}
+
+// Each reading may be anywhere in its range, and the day may be of any length.
+type Awkward = staircase | square_wave | spikes | ramp | chirp | noise
+
+fn awkward_day(kind: Awkward, edit rng: Rng) -> List<i16> {
+  size = 1 + rng.below(1 << rng.between(1, 10))
+  (height, period) = (rng.below(1 << rng.between(1, 15)), 1 + rng.below(size))
+  var level = 0
+  List.filled_by(size, time => {
+    if rng.below(period) == 0 { level = rng.between(-height - 1, height) }
+    i16(match kind {
+      :staircase => level
+      :square_wave => if time / period % 2 == 0 { height } else { -height - 1 }
+      :spikes => if rng.below(size) < 2 { height } else { 0 }
+      :ramp => height * (time % period) / period
+      :chirp => (F64(height) * (F64(time * time) / F64(period * size)).sin()).to_int_clamped(
+        -height,
+        height,
+      )
+      :noise => rng.between(-height - 1, height)
+    })
+  })
+}
+
+fn outcome<n>(label: Label, day: [i16], step: sumcoder.Step, is_lost: fn() -> Bool) -> Outcome {
+  var encoder = Encoder<n>.new(label, step), inbox = Inbox.new(label), frame = [u8(0); 51]
+  encoder.add(day)
+  encoder.send(edit frame, bytes => if not is_lost() { inbox.accept(sumcoder.parse(bytes)) })
+
+  recovery = sumcoder.recover(inbox, 20.0)
+  curve = match recovery {
+    :reliable(found) | :unreliable(found, _) => found
+  }
+
+  error = vines.true_error(curve.values, day)
+  Outcome { is_reliable: recovery is :reliable(_), error, bound: curve.check.error_bound }
+}
+
+// These are the benchmark's 500 days of a kind.
+fn count_reliable<n>(kind: Kind) -> Int {
+  var rng = random.new(1), reliable = 0
+  for sensor in 0..500 {
+    day = vines.day(kind, 1440, edit rng)
+    found = outcome<n>(Label { sensor: u16(sensor), day: 1 }, day, 32, () => false)
+    if not found.is_reliable { continue }
+    if not (found.error <= 20.0) { fail Broken { rule: "a bad curve of {kind.title} passed" } }
+    reliable += 1
+  }
+
+  reliable
+}
+
+fn check_rates(kind: Kind) {
+  (of_64, of_96) = (count_reliable<64>(kind), count_reliable<96>(kind))
+  is_right = if kind is :loose_wire { of_64 + of_96 == 0 } else { of_64 > 485 and of_96 == 500 }
+  if not is_right {
+    fail Broken {
+      rule: "of 500 days of {kind.title}, 64 sums passed {of_64} and 96 passed {of_96}",
+    }
+  }
+}
+
+fn check_bounds(kind: Awkward) {
+  var rng = random.new(Int(kind)), checked = 0, exceeded = 0
+  for sensor in 0..1000 {
+    day = awkward_day(kind, edit rng)
+    step = 1 + rng.below((1 << rng.between(1, 16)) - 1)
+    label = Label { sensor: u16(sensor), day: 2 }
+    found = outcome<64>(label, day, step, () => rng.chance(0.2)) catch NothingToFit(_) { continue }
+    if not found.error.is_finite() { fail Broken { rule: "{kind.name} {sensor} isn't finite" } }
+    bound = found.bound else continue
+    checked += 1
+    if found.error > bound { exceeded += 1 }
+  }
+
+  if checked < 750 or 100 * exceeded > checked {
+    fail Broken { rule: "{exceeded} of {checked} days of {kind.name} exceeded their error bounds" }
+  }
+}
+
+fn main() {
+  for kind in Awkward.all { check_bounds(kind) }
+  for kind in Kind.all { check_rates(kind) }
+}
