@@ -1,6 +1,7 @@
 // Runs thousands of days through the optimized code. It checks the rates that the README gives, and
 // that the error bound holds on days that the search wasn't made for.
 
+import cores
 import random { Rng }
 import sumcoder { Encoder, Inbox, Label, NothingToFit }
 import ../demo/vines { Kind }
@@ -93,6 +94,6 @@ fn check_bounds(kind: Awkward) {
 }
 
 fn main() {
-  for kind in Awkward.all { check_bounds(kind) }
-  for kind in Kind.all { check_rates(kind) }
+  _ = cores.map(Awkward.all, kind => check_bounds(kind))
+  _ = cores.map(Kind.all, kind => check_rates(kind))
 }
