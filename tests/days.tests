@@ -1,7 +1,7 @@
 // Whole days, from the sensor to the curve, through the calls that a user has.
 
 import random
-import sumcoder { Curve, Encoder, Inbox, Label, NothingToFit, Packet, Recovery, recover }
+import sumcoder { Curve, Encoder, Heading, Inbox, Label, NothingToFit, Packet, Recovery, recover }
 import ../demo/vines { Kind, true_error }
 
 const vine = Label { sensor: 7, day: 100 }
@@ -70,6 +70,16 @@ test "a curve isn't limited to the range of a reading" {
   expect value.is_near(40_000.0 * F64(reading.sign()), 1e-9)
 }
 
+test "a step that the sums show exactly comes back with no other terms" {
+  (start, height) = (each(1..20), each(1, 30_000))
+  readings = List.filled_by(20, time => i16(if time < start { -height } else { height }))
+  var encoder = Encoder<64>.new(vine, 1), inbox = Inbox.new(vine), frame = [u8(0); 51]
+  encoder.add(readings)
+  encoder.send(edit frame, bytes => inbox.accept(sumcoder.parse(bytes)))
+  :reliable(curve) = recover(inbox, 0.5) else panic("unreliable")
+  expect curve.terms.map(term => term.shape) == [:level, :step(start)]
+}
+
 test "an orchard's days come back, and the mismatch is near the true error" {
   readings = made_up(each(Kind.canopy, Kind.soil, Kind.sap), 1)
   :reliable(curve) = recover(inbox_of(packets_of(vine, readings)), 15.0) else panic("unreliable")
@@ -134,6 +144,37 @@ test "a lost packet is left out, where zeros in its place would ruin the day" {
 
   zeroed = Packet { ..lost, codes: lost.codes.map(_ => i32(0)) }
   expect recover(inbox_of(rest + [zeroed]), 15.0) is :unreliable(_, :over_tolerance)
+}
+
+test "any number of check sums gives a verdict, and it takes eight to pass" {
+  var encoder = Encoder<256>.new(vine, 1), inbox = Inbox.new(vine)
+  encoder.add([5, 5, 9, 9])
+  heading = Heading { label: vine, readings: 4, step: 1, sum_count: 256 }
+  checks = each(0..=64)
+  for first, sum in encoder.sums {
+    if first % 4 != 3 or first / 4 < checks {
+      inbox.accept(Packet { heading, first, codes: [sum] })
+    }
+  }
+
+  recovery = recover(inbox, 1.0)
+  expect curve_of(recovery).check.sums == checks and (recovery is :reliable(_)) == (checks >= 8)
+}
+
+test "an encoder can send partway through a day, but an inbox holds one sending" {
+  readings = made_up(:canopy, 1)
+  var encoder = Encoder<128>.new(vine, 4), frame = [u8(0); 51], morning = Inbox.new(vine)
+  encoder.add(readings[..100])
+  encoder.send(edit frame, bytes => morning.accept(sumcoder.parse(bytes)))
+
+  var later = List<Packet>()
+  encoder.add(readings[100..])
+  encoder.send(edit frame, bytes => later.push(sumcoder.parse(bytes)))
+  expect later == packets_of(vine, readings)
+  for packet in later { expect morning.accept(packet) fails :other_heading }
+
+  :reliable(curve) = recover(morning, 15.0) else panic("unreliable")
+  expect true_error(curve.values, readings[..100]) < 6.0
 }
 
 test "with no fitting sums there's no curve, and not a flat one at zero" {

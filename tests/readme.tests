@@ -1,0 +1,20 @@
+// The README's example, and what it says of that day.
+
+import sumcoder { Encoder, Inbox, Label }
+
+test "the example's day takes about 250 bytes, and comes back without its first packet" {
+  label = Label { sensor: 7, day: 100 }
+  var encoder = Encoder<96>.new(label, 32)
+  for minute in 0..1440 {
+    encoder.add([i16(2000 - minute / 4 + if minute >= 600 { 250 } else { 0 })])
+  }
+
+  var frame = [u8(0); 51], radio = List<List<u8>>()
+  encoder.send(edit frame, bytes => radio.push(copy bytes))
+  expect radio.sum(bytes => bytes.size) <= 250
+
+  var inbox = Inbox.new(label)
+  for bytes in radio[1..] { inbox.accept(sumcoder.parse(bytes)) }
+  :reliable(curve) = sumcoder.recover(inbox, 10.0) else panic("unreliable")
+  expect curve.values[720].to_fixed(0) == "2070"
+}
