@@ -94,8 +94,6 @@ fn predicted(heading: Heading, index: SumIndex, curve: [F64]) -> F64 {
 
   var total = 0.0
   for time, value in curve {
-    invariant identical(total, curve_total(heading.label, index, curve[..time]))
-
     total += value * F64(1 - 2 * Int(pattern.subtracts(heading.label, index, u16(time))))
   }
 

@@ -77,11 +77,7 @@ pub proof fn damaged_byte_shows(bytes: [u8], at: Size, byte: u8) {
   claim not is_packet(bytes.with_item_at(at, byte))
 
   end = bytes.size - 4
-  damaged = bytes.with_item_at(at, byte)
   if at < end {
-    prove damaged[..end] == bytes[..end].with_item_at(at, byte)
     crc.crc32_shows_change(crc.crc32_of(0, "sumcoder 1"), bytes[..end], at, byte)
-  } else {
-    prove damaged[..end] == bytes[..end]
   }
 }

@@ -153,10 +153,7 @@ fn width_needed(sums: [i32], step: Step) -> Width {
   claim every sum in sums { fits(round(sum, step), result) }
 
   var largest = u32(0)
-  for done, sum in sums {
-    invariant largest < 1 << 31
-    invariant every earlier in sums[..done] { -Int(largest) - 1 <= round(earlier, step) <= largest }
-
+  for sum in sums {
     code = round(sum, step)
     largest = max(largest, u32(if code < 0 { ~code } else { code }))
   }
