@@ -41,7 +41,7 @@ fn main() {
 | `encoder.send(edit frame, transmit)` | Passes each packet to `transmit`. The frame needs at least 20 bytes, and 16 of each packet are its header and checksum. |
 | `parse(bytes)` | Reads a packet. With many sensors, keep an Inbox for each `packet.heading.label`. |
 | `inbox.accept(packet)` | Stores its sums. Packets may be lost, repeated or out of order. `inbox.missing()` counts the sums that are yet to arrive. |
-| `recover(inbox, tolerance)` | Returns `:reliable(curve)` or `:unreliable(curve, doubt)`. It fails if the sums give nothing to fit. |
+| `recover(inbox, tolerance)` | Returns `:reliable(curve)` or `:unreliable(curve, doubt)`. It fails if the sums give nothing to fit, as when fewer than two fitting sums arrived. |
 
 A curve has its `values`, the `terms` that they're mixed from, and a `check`. `check.mismatch` is the root-mean-square error that the check sums measure, in the readings' units. `check.error_bound` adds a margin for chance and rounding. A curve is reliable if at least 8 check sums arrived, and that bound is within your tolerance.
 
@@ -57,17 +57,37 @@ demo/main.stet draws five vines' days, sent over a lossy radio, and bench/main.s
 On one core of a Xeon server, with 96 sums, encoding takes 8 ns a reading in large batches, and recovering 1,440 readings takes 3 to 4 ms. The longest day with 256 sums takes about 0.3 s, or over 1 s if it has dozens of steps.
 
 ## What's proved
+These hold for every input and all eight numbers of sums, of the calls that sumcoder.stet gives you.
+
+**On the sensor**
 - Starting a day, adding readings and sending never use the heap, apart from what your `transmit` does.
+- The pattern follows the formula at the top of coder/pattern.stet, for every sensor, day, sum and time.
 - Each sum is exactly the signed total of its readings, with no overflow, and is the same however they're batched. A batch is refused only if the day has no room for it, and then changes nothing.
-- Rounding moves a sum by at most half a step. Packing it into a packet and reading it back are only tested.
-- No bytes can make `parse` or `accept` panic.
-- `accept` stores exactly its packet's sums. It refuses just those packets that have another label or disagree with earlier ones, and they change nothing.
+
+**From the sensor to the inbox**
+- However a sending's packets are lost, repeated or reordered, each one that arrives is parsed and accepted. Each sum in the inbox is then within half a step of the encoder's, under the encoder's own label, step and count of readings. If no packet is lost, no sum is missing.
+- `parse` accepts exactly the bytes that fit the format, and refuses a packet with any one byte damaged. No bytes can make `parse` or `accept` panic.
+- `accept` stores exactly its packet's sums. It refuses just those packets that have another label or disagree with earlier ones, and they change nothing. `missing` counts the sums that haven't arrived.
+
+The proof is about the packets of one sending. An inbox can't tell apart two that have the same label, step and counts, unless they disagree about a sum, so don't use a label for two days.
+
+**From the inbox to the verdict**
 - The fit is given exactly the fitting sums that arrived, and the check exactly the check sums that arrived. Neither is given anything in place of a missing one.
 - Changing or losing check sums never changes the curve.
-- A curve is reliable exactly when at least 8 check sums arrived, and the error bound worked out for its values is within the tolerance.
+- A curve has a value for each reading, which is what its terms add up to. It has at most half as many terms as there are fitting sums.
+- The mismatch is worked out from those very values, as the root mean square of their misses on the check sums, over √readings. The error bound adds half a step, over √readings too, and multiplies that by the margin for chance.
+- A curve is reliable exactly when at least 8 check sums arrived, and that bound is within your tolerance. The doubt says which of the two failed.
+
+These are about the calls of `recover` that return, and about its floating-point arithmetic as it's written. They don't say that the margin is large enough, or that the curve is any good.
 
 ## What's only tested
-- That the mismatch and its bound measure the true error, and how often a bad curve passes.
-- That the search finds a good curve, and that it ends. Its arithmetic is compared with plain versions, and its indexes are checked at run time.
-- That the pattern is SplitMix64's, and differs from one sensor or day to the next.
-- That a damaged packet is refused. The checksum catches accidents, and not forgery.
+- That the margin is right, that the mismatch and its bound measure the true error, and how often a bad curve passes. test/orchard.stet tries the bound on 6,000 awkward days.
+- That the search finds a good curve from the sums that it's given, at the rates above, and that it ends without a panic. Its arithmetic is compared with plain versions.
+- That the shapes have the right values, and that no wave is faster than 24 cycles a day.
+- That the format is the one that sensors already send. tests/format.tests takes fixed readings to fixed bytes, and those bytes to a curve. The values come from a second implementation in Python, and not from a real sensor.
+- That codes are no wider than they need be, and that sending stops when `transmit` fails.
+- That another sensor or day has unrelated signs.
+- That a packet which is cut short or has an extra byte is refused. Damage to several bytes can get past the checksum, about one time in four billion, and so can a forgery.
+
+## What's checked at run time
+The search's indexes are, and so are the limits on a step, a tolerance, a frame's size and a `Packet` that you build yourself. A call that breaks one panics, unless the compiler has refused it already.
