@@ -78,10 +78,10 @@ The proof is about the packets of one sending. An inbox can't tell apart two tha
 - The mismatch is worked out from those very values, as the root mean square of their misses on the check sums, over √readings. The error bound adds half a step, over √readings too, and multiplies that by the margin for chance.
 - A curve is reliable exactly when at least 8 check sums arrived, and that bound is within your tolerance. The doubt says which of the two failed.
 
-These are about the calls of `recover` that return, and about its floating-point arithmetic as it's written. They don't say that the margin is large enough, or that the curve is any good.
+These are about the calls of `recover` that return, and about its floating-point arithmetic as it's written. They don't say that the margin is large enough, that a curve is found, or that it's any good.
 
 ## What's only tested
-- That the margin is right, that the mismatch and its bound measure the true error, and how often a bad curve passes. test/orchard.stet tries the bound on 6,000 awkward days.
+- That the margin is right, that the mismatch and its bound measure the true error, and how often a bad curve passes. test/orchard.stet tries the bound on about 5,000 awkward days.
 - That the search finds a good curve from the sums that it's given, at the rates above, and that it ends without a panic. Its arithmetic is compared with plain versions.
 - That the shapes have the right values, and that no wave is faster than 24 cycles a day.
 - That the format is the one that sensors already send. tests/format.tests takes fixed readings to fixed bytes, and those bytes to a curve. The values come from a second implementation in Python, and not from a real sensor.
