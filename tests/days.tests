@@ -94,6 +94,19 @@ test "short pulses come back with their edges in place" {
   for time, value in curve.values { expect (value - F64(readings[time])).abs() < 20.0 }
 }
 
+// With these sensors' patterns, rounding error wrecks one of the mixes that the search tries.
+test "a smooth hump comes back, even if part of the search goes astray" {
+  (sensor, width) = each((u16(1659), 45.0), (u16(8413), 20.0))
+  readings = List.filled_by(288, time => {
+    value = 10_000.0 * (-((F64(time) - 150.0) / width).powi(2)).exp()
+    i16(value.round().to_int() else panic("it's small"))
+  })
+
+  recovery = recover(inbox_of(packets_of(Label { sensor, day: 1 }, readings)), 15.0)
+  expect true_error(curve_of(recovery).values, readings) < 1.0
+  expect recovery is :reliable(_)
+}
+
 test "nearly every day comes back from half of its sums, and with few terms" {
   kind = each(Kind.canopy, Kind.soil, Kind.humidity, Kind.sap)
   var found = 0
