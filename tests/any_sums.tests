@@ -1,7 +1,9 @@
 // Sums that no smooth day would give, as from a faulty sensor or a forged packet.
 
+import math { dot }
 import random
-import sumcoder { Curve, Heading, Inbox, Label, NothingToFit, Packet, Step, recover }
+import sumcoder { Curve, Encoder, Heading, Inbox, Label, NothingToFit, Packet, Step, recover }
+import ../coder/pattern
 
 const vine = Label { sensor: 7, day: 100 }
 
@@ -26,7 +28,30 @@ fn sound_curve(heading: Heading, codes: Map<u8, i32>) -> Curve? {
     }
   }
 
+  // A flat line is always on offer, so no curve should explain its sums less well than one does.
+  fitting = codes.keys().filter(index => index % 4 != 3)
+  sums = fitting.map(index => F64(Int(codes[index]) * heading.step))
+  flat = sums_of(heading.label, fitting, List.filled(heading.readings, 1.0))
+  level = dot(flat, sums) / dot(flat, flat)
+  expect distance(sums, sums_of(heading.label, fitting, curve.values))
+    <= distance(sums, flat.map(sum => level * sum)) + 1e-9 * dot(sums, sums).sqrt()
+
   curve
+}
+
+fn sums_of(label: Label, indexes: [u8], values: [F64]) -> List<F64> {
+  indexes.map(index => {
+    var total = 0.0
+    for time, value in values {
+      total += if pattern.subtracts(label, index, u16(time)) { -value } else { value }
+    }
+
+    total
+  })
+}
+
+fn distance(a: [F64], b: [F64]) -> F64 {
+  List.filled_by(a.size, i => (a[i] - b[i]).powi(2)).sum().sqrt()
 }
 
 test "any sums give a sound curve or none" (
@@ -44,4 +69,13 @@ test "a few sums of noise aren't explained by as many terms" {
   for index in 0..count { codes[u8(index)] = i32(rng.between(-1_000_000, 1_000_000)) }
   curve = sound_curve(Heading { label: vine, readings: 101, step: 1, sum_count: 32 }, codes)
   expect (curve is none) == (count == 1)
+}
+
+// The search fills these days with shapes that nearly cancel, which is hardest on its arithmetic.
+test "exact sums of a short day of noise give a sound curve" (label: Label) {
+  var rng = random.new(Int(label.sensor) * 65_536 + label.day), encoder = Encoder<96>.new(label, 1)
+  encoder.add(List.filled_by(rng.between(22, 34), _ => i16(rng.between(-1000, 1000))))
+  heading = Heading { label, readings: encoder.readings, step: 1, sum_count: 96 }
+  codes = Map.of_pairs(List.filled_by(96, index => (u8(index), encoder.sums[index])))
+  expect sound_curve(heading, codes) is not none
 }
