@@ -39,8 +39,18 @@ internal fn Mix.size(self) -> Size { @members.size }
 
 internal fn Mix.id(self, place: Size) -> Size { @members[place].id }
 
-// The sum of the squared differences from the target.
+// The sum of the squared differences from the target. Like the gains and losses it's an estimate,
+// and can be far off once members that nearly cancel have let rounding error build up.
 internal fn Mix.error(self) -> F64 { dot(@residual, @residual) }
+
+// The error that a term for each member really leaves, however far off the running fit is.
+internal fn Mix.error_of(self, terms: [Term]) -> F64 {
+  require terms.size == @size()
+
+  var left = copy @target
+  for place, member in @members { add_scaled(edit left, -terms[place].amount, member.sums) }
+  dot(left, left)
+}
 
 internal fn Mix.can_add(self, catalog: Catalog, id: Size) -> Bool {
   is_novel(@novelties[id], catalog.energies[id])

@@ -59,7 +59,7 @@ pub fn fit(heading: Heading, indexes: [SumIndex], values: [F64]) -> List<Term> {
 
   rounding = F64(heading.step).powi(2) / 12.0
   problem = Problem { catalog, sum_count: values.size, rounding, spread: mix.error() }
-  var best = Answer { cost: problem.cost_of(mix), terms: mix.terms(problem.catalog) }
+  var best = problem.answer(mix)
   var gains = List.filled(problem.catalog.size(), 0.0)
   for waves in head_starts {
     var trial = copy mix
@@ -118,9 +118,16 @@ fn Problem.prune(self, edit mix: Mix, edit best: Answer, edit gains: [F64]) {
 
 // Returns a mix's cost, and keeps its terms if it's the cheapest so far.
 fn Problem.consider(self, mix: Mix, edit best: Answer) -> F64 {
-  cost = @cost_of(mix)
-  if cost < best.cost - least_saving { best = Answer { cost, terms: mix.terms(@catalog) } }
-  cost
+  answer = @answer(mix)
+  if answer.cost < best.cost - least_saving { best = answer }
+  answer.cost
+}
+
+// The running fit only proposes. Terms are costed by the error that they really leave, so that a
+// mix which rounding has wrecked can't displace a good one.
+fn Problem.answer(self, mix: Mix) -> Answer {
+  terms = mix.terms(@catalog)
+  Answer { cost: @cost(mix.size(), mix.error_of(terms), @prices_of(mix)), terms }
 }
 
 // Adds the two steps of the strongest pulse if that seems to cost less than a limit. Returns
@@ -149,7 +156,7 @@ fn Problem.add_pulse(self, edit mix: Mix, limit: F64) -> Bool {
 fn Problem.trade(self, edit mix: Mix, edit gains: [F64]) {
   claim mix.size() == (old mix).size()
 
-  var cost = @cost_of(mix), settled = 0
+  var cost = @cost(mix.size(), mix.error(), @prices_of(mix)), settled = 0
 
   // The level stays in place 0. The others are tried in turn, until none of them can be bettered.
   var place = 1
@@ -195,8 +202,6 @@ fn Problem.best_offer(self, mix: Mix, leaving: Size?, edit gains: [F64]) -> Offe
 fn Problem.most_terms(self) -> Size { @sum_count / 2 }
 
 spec fn Problem.has_room_for(self, mix: Mix) -> Bool { 2 * mix.size() <= @sum_count }
-
-fn Problem.cost_of(self, mix: Mix) -> F64 { @cost(mix.size(), mix.error(), @prices_of(mix)) }
 
 // This is Hansen and Yu's gMDL, plus the prices of naming the shapes.
 fn Problem.cost(self, size: Size, error: F64, prices: F64) -> F64 {
