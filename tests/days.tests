@@ -1,7 +1,9 @@
 // Whole days, from the sensor to the curve, through the calls that a user has.
 
 import random
-import sumcoder { Curve, Encoder, Heading, Inbox, Label, NothingToFit, Packet, Recovery, recover }
+import sumcoder {
+  Curve, Encoder, Heading, Inbox, Label, NothingToFit, Packet, Recovery, Shape, recover,
+}
 import ../demo/vines { Kind, true_error }
 
 const vine = Label { sensor: 7, day: 100 }
@@ -36,6 +38,12 @@ fn made_up(kind: Kind, seed: Int, readings: Size = 288) -> List<i16> {
   vines.day(kind, readings, edit rng)
 }
 
+fn wave_day(wave: Shape, size: Size) -> List<i16> {
+  List.filled_by(size, time => {
+    i16((2000.0 + 400.0 * wave.value(time, size)).round().to_int() else panic("it's small"))
+  })
+}
+
 fn curve_of(recovery: Recovery) -> Curve {
   match recovery {
     :reliable(curve) | :unreliable(curve, _) => curve
@@ -52,6 +60,12 @@ test "a wave and a step come back as just those terms" {
   terms = curve.terms.sorted_by(term => term.amount).map(term => (term.shape, term.amount.round()))
   expect terms == [(:step(100), 250.0), (:sine(2), 400.0), (:level, 2000.0)]
   expect true_error(curve.values, readings) < 0.4
+}
+
+test "a wave of 16 cycles comes back from half-hourly readings" {
+  sums = single_sums(vine, wave_day(:sine(2 * 16), 48)).first_items(32)
+  :reliable(curve) = recover(inbox_of(sums), 15.0) else panic("unreliable")
+  expect curve.terms.map(term => term.shape) == [:level, :sine(2 * 16)]
 }
 
 test "a flat day comes back flat, however short or extreme" {
