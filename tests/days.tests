@@ -68,6 +68,18 @@ test "a wave of 16 cycles comes back from half-hourly readings" {
   expect curve.terms.map(term => term.shape) == [:level, :sine(2 * 16)]
 }
 
+test "any wave of up to 24 cycles comes back as one term, if each cycle has two readings" {
+  size = each(5, 24, 47, 95, 200)
+  half_cycles = each(1..=min(2 * 24, size))
+  readings = wave_day(each(Shape.cosine(half_cycles), Shape.sine(half_cycles)), size)
+  sums = single_sums(vine, readings).first_items(64)
+  :reliable(curve) = recover(inbox_of(sums), 15.0) else panic("unreliable")
+
+  // Small terms may follow the readings' own rounding.
+  expect curve.terms.count(term => term.shape is not :level and term.amount.abs() > 4.0) <= 1
+  expect true_error(curve.values, readings) < 1.0
+}
+
 test "a flat day comes back flat, however short or extreme" {
   readings = List.filled(each(1, 2, 3, 50), i16(each(0, -32_768, 32_767)))
   :reliable(curve) = recover(inbox_of(packets_of(vine, readings)), 5.0) else panic("unreliable")
