@@ -13,7 +13,7 @@
 6. A sum arrives within half a rounding step of its true value, or not at all. A packet that's damaged, or from another sensor or day, changes nothing.
 
 ## Other rules
-- Every fourth sum is a check sum. A curve has at most half as many terms as there are fitting sums, so one such sum gives no curve. No wave is faster than 24 cycles a day.
+- Every fourth sum is a check sum. A curve has at most half as many terms as there are fitting sums, so one such sum gives no curve. No wave is faster than 24 cycles a day, or than a cycle every two readings.
 - A day is as long as the readings that it was given. An encoder can send partway through and carry on, but an inbox holds one sending: its first packet fixes the number of readings, and it refuses packets with another.
 - If two packets disagree about a sum, the first one stands.
 - A day with no readings can't be sent.

@@ -36,8 +36,8 @@ internal type Catalog {
 }
 
 internal fn Catalog.new(take signs: Signs) -> Catalog {
-  // A day of few readings can't tell a faster wave from a slower one.
-  waves = 2 * min(max_half_cycles, signs.readings / 2)
+  // With less than a reading for each half cycle, a wave would look just like a slower one.
+  waves = 2 * min(max_half_cycles, signs.readings)
   var wave_sums = List<List<F64>>(), signals = List.filled(signs.readings, [0.0; lanes])
   for first in 0..waves by lanes {
     draw_waves(1 + first / 2, edit signals)

@@ -14,7 +14,7 @@ test "the catalog's sums are those of its shapes, drawn a reading at a time" {
   weights = rows.map(row => F64(row % 7) - 2.5)
   catalog = Catalog.new(Signs.new(label, readings, rows))
   products = catalog.products(weights)
-  expect catalog.size() == readings + min(96, readings / 2 * 2)
+  expect catalog.size() == readings + min(96, 2 * readings)
 
   for id in 0..catalog.size() {
     sums = rows.map(row => {

@@ -24,7 +24,7 @@ fn sound_curve(heading: Heading, codes: Map<u8, i32>) -> Curve? {
     expect match term.shape {
       :level => true
       :step(start) => 0 < start < heading.readings
-      :cosine(half_cycles) | :sine(half_cycles) => 1 <= half_cycles <= 2 * 24
+      :cosine(half_cycles) | :sine(half_cycles) => 1 <= half_cycles <= min(2 * 24, heading.readings)
     }
   }
 
