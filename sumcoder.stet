@@ -55,6 +55,7 @@ pub type NothingToFit = recovery.NothingToFit
 // root-mean-square error is within the tolerance. That error includes the sensor's own noise.
 pub fn recover(inbox: Inbox, tolerance: Tolerance) -> Recovery fails NothingToFit {
   claim same as recovery.recover
+  claim terminates
   claim if succeeds {
     (result is :reliable(_))
       == (inboxes.arrived(inbox.sums, true).size >= 8

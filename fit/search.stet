@@ -155,6 +155,7 @@ fn Problem.add_pulse(self, edit mix: Mix, limit: F64) -> Bool {
 // in quite the right place, since it was chosen while the rest of the day was unexplained.
 fn Problem.trade(self, edit mix: Mix, edit gains: [F64]) {
   claim mix.size() == (old mix).size()
+  claim Mix.add.calls.size <= 8 * mix.size()
 
   var cost = @cost(mix.size(), mix.error(), @prices_of(mix)), settled = 0
 
