@@ -26,6 +26,10 @@ const hopeless = 30.0
 // A change has to save this much, so that rounding error can't trade two shapes back and forth.
 const least_saving = 1e-3
 
+// A sound mix settles after a few trades for each member. One that rounding has wrecked can go on
+// promising savings for thousands.
+const trades_per_member = 8
+
 // A pulse is tried even if it seems to cost this much more than the best single shape, since its
 // gain is estimated before its edges are in place.
 const pulse_allowance = 12.0
@@ -87,6 +91,8 @@ fn Problem.grow(self, edit mix: Mix, edit best: Answer, edit gains: [F64]) {
 
   var lowest = @consider(mix, edit best), misses = 0
   while misses < patience and mix.size() < @most_terms() {
+    decreases @most_terms() - mix.size()
+
     offer = @best_offer(mix, none, edit gains) else break
     if not @add_pulse(edit mix, offer.cost + pulse_allowance) { mix.add(@catalog, offer.id) }
     @trade(edit mix, edit gains)
@@ -134,6 +140,7 @@ fn Problem.answer(self, mix: Mix) -> Answer {
 // whether the mix grew.
 fn Problem.add_pulse(self, edit mix: Mix, limit: F64) -> Bool {
   claim if result { @has_room_for(mix) } else { mix.size() == (old mix).size() }
+  claim if result { mix.size() > (old mix).size() }
 
   size = mix.size()
   if size + 2 > @most_terms() { return false }
@@ -160,13 +167,16 @@ fn Problem.trade(self, edit mix: Mix, edit gains: [F64]) {
   var cost = @cost(mix.size(), mix.error(), @prices_of(mix)), settled = 0
 
   // The level stays in place 0. The others are tried in turn, until none of them can be bettered.
-  var place = 1
-  while settled < mix.size() - 1 {
+  var place = 1, trades_left = trades_per_member * mix.size()
+  while settled < mix.size() - 1 and trades_left > 0 {
+    decreases (trades_left, mix.size() - settled)
+    invariant Mix.add.calls.size + trades_left == trades_per_member * mix.size()
+
     if place == mix.size() { place = 1 }
     if @best_offer(mix, place, edit gains) is some(offer) and offer.cost < cost - least_saving {
       mix.remove(place)
       mix.add(@catalog, offer.id)
-      (cost, settled) = (offer.cost, 0)
+      (cost, settled, trades_left) = (offer.cost, 0, trades_left - 1)
     } else {
       (place, settled) = (place + 1, settled + 1)
     }
