@@ -44,6 +44,21 @@ fn wave_day(wave: Shape, size: Size) -> List<i16> {
   })
 }
 
+// Each step is a time and a height.
+fn staircase(steps: [(Int, Int)], size: Size) -> List<i16> {
+  List.filled_by(size, time => {
+    i16(steps.sum(((start, height)) => if time >= start { height } else { 0 }))
+  })
+}
+
+// All 96 sums of a day, with no rounding.
+fn exact_inbox(label: Label, readings: [i16]) -> Inbox {
+  var encoder = Encoder<96>.new(label, 1), inbox = Inbox.new(label), frame = [u8(0); 51]
+  encoder.add(readings)
+  encoder.send(edit frame, bytes => inbox.accept(sumcoder.parse(bytes)))
+  inbox
+}
+
 fn curve_of(recovery: Recovery) -> Curve {
   match recovery {
     :reliable(curve) | :unreliable(curve, _) => curve
@@ -104,6 +119,14 @@ test "a step that the sums show exactly comes back with no other terms" {
   encoder.send(edit frame, bytes => inbox.accept(sumcoder.parse(bytes)))
   :reliable(curve) = recover(inbox, 0.5) else panic("unreliable")
   expect curve.terms.map(term => term.shape) == [:level, :step(start)]
+}
+
+test "two waterings come back with no term of zero beside them" {
+  readings = staircase([(16, 486), (29, 406)], 40)
+  label = Label { sensor: u16(each(0..20)), day: 1 }
+  :reliable(curve) = recover(exact_inbox(label, readings), 1.0) else panic("unreliable")
+  expect curve.terms.sorted_by(term => term.amount).map(term => term.shape)
+    == [:level, :step(29), :step(16)]
 }
 
 test "an orchard's days come back, and the mismatch is near the true error" {
