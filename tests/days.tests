@@ -129,6 +129,17 @@ test "two waterings come back with no term of zero beside them" {
     == [:level, :step(29), :step(16)]
 }
 
+test "a few steps that the sums show exactly come back as just those steps" (seed: u16) {
+  var rng = random.new(seed)
+  size = rng.between(20, 100)
+  starts = rng.sample(List.filled_by(size - 1, i => i + 1), rng.between(1, 4))
+  readings = staircase(starts.map(start => (start, rng.between(100, 5000))), size)
+  :reliable(curve) =
+    recover(exact_inbox(Label { sensor: seed, day: 1 }, readings), 1.0) else panic("unreliable")
+  expect curve.terms.size == 1 + starts.size
+  for start in starts { expect curve.terms.any(term => term.shape == :step(start)) }
+}
+
 test "an orchard's days come back, and the mismatch is near the true error" {
   readings = made_up(each(Kind.canopy, Kind.soil, Kind.sap), 1)
   :reliable(curve) = recover(inbox_of(packets_of(vine, readings)), 15.0) else panic("unreliable")
