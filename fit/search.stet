@@ -20,7 +20,7 @@ const head_starts = [0, 4, 12]
 // together.
 const patience = 4
 
-// Pruning stops once a mix would cost this much more than the best one.
+// Pruning stops once it would raise a mix's cost to this much more than the best one's.
 const hopeless = 30.0
 
 // A change has to save this much, so that rounding error can't trade two shapes back and forth.
@@ -115,9 +115,12 @@ fn Problem.prune(self, edit mix: Mix, edit best: Answer, edit gains: [F64]) {
       if cost < lowest { (weakest, lowest) = (place, cost) }
     }
 
-    if lowest > best.cost + hopeless { break }
+    // Growing ends on a few useless shapes, which can make a mix look hopeless until they're gone.
+    // Trading is slow, so it waits until then.
+    is_hopeless = lowest > best.cost + hopeless
+    if is_hopeless and lowest >= @cost(mix.size(), error, prices) { break }
     mix.remove(weakest)
-    @trade(edit mix, edit gains)
+    if not is_hopeless { @trade(edit mix, edit gains) }
     _ = @consider(mix, edit best)
   }
 }
