@@ -1,5 +1,6 @@
 // The README's example, and what it says of that day.
 
+import bytes { memory_size }
 import sumcoder { Encoder, Inbox, Label }
 
 test "the example's day takes about 250 bytes, and comes back without its first packet" {
@@ -17,4 +18,10 @@ test "the example's day takes about 250 bytes, and comes back without its first 
   for bytes in radio[1..] { inbox.accept(sumcoder.parse(bytes)) }
   :reliable(curve) = sumcoder.recover(inbox, 10.0) else panic("unreliable")
   expect curve.values[720].to_fixed(0) == "2070"
+}
+
+test "an encoder of 96 sums takes about 400 bytes" {
+  // The estimate rounds up, so it's taken of ten at once.
+  encoders = [Encoder<96>.new(Label { sensor: 7, day: 100 }, 32); 10]
+  expect memory_size(encoders) is some(size) and size <= 10 * 450
 }
