@@ -219,7 +219,9 @@ spec fn Problem.has_room_for(self, mix: Mix) -> Bool { 2 * mix.size() <= @sum_co
 
 // This is Hansen and Yu's gMDL, plus the prices of naming the shapes.
 fn Problem.cost(self, size: Size, error: F64, prices: F64) -> F64 {
-  (free, chosen) = (F64(max(@sum_count - size, 1)), F64(size - 1))
+  require size < @sum_count
+
+  (free, chosen) = (F64(@sum_count - size), F64(size - 1))
 
   // A predicted error is a difference, so rounding can take an exact fit's below 0.
   noise = max(error, 0.0) / free + @rounding
