@@ -66,10 +66,10 @@ These hold for every input and all eight numbers of sums, of the calls that sumc
 
 **From the sensor to the inbox**
 - However a sending's packets are lost, repeated or reordered, each one that arrives is parsed and accepted. Each sum in the inbox is then within half a step of the encoder's, under the encoder's own label, step and count of readings. If no packet is lost, no sum is missing.
-- `parse` accepts exactly the bytes that fit the format, and refuses a packet with any one byte damaged. No bytes can make `parse` or `accept` panic.
+- `parse` accepts exactly the bytes that fit the format, and refuses a packet that has any one byte damaged, is cut short or has bytes added at its end. No bytes can make `parse` or `accept` panic.
 - `accept` stores exactly its packet's sums. It refuses just those packets that have another label or disagree with earlier ones, and they change nothing. `missing` counts the sums that haven't arrived.
 
-The proof is about the packets of one sending. An inbox can't tell apart two that have the same label, step and counts, unless they disagree about a sum, so don't use a label for two days.
+The proof is about the packets of one sending. An inbox can't tell apart two that have the same label, step and counts, unless they disagree about a sum, so don't use a label for two days. Damage to several bytes can get past the checksum, about one time in four billion, and so can a forgery.
 
 **From the inbox to the verdict**
 - The fit is given exactly the fitting sums that arrived, and the check exactly the check sums that arrived. Neither is given anything in place of a missing one.
@@ -87,7 +87,6 @@ These are about the calls of `recover` that return, and about its floating-point
 - That the format is the one that sensors already send. tests/format.tests takes fixed readings to fixed bytes, and those bytes to a curve. The values come from a second implementation in Python, and not from a real sensor.
 - That codes are no wider than they need be, and that sending stops when `transmit` fails.
 - That another sensor or day has unrelated signs.
-- That a packet which is cut short or has an extra byte is refused. Damage to several bytes can get past the checksum, about one time in four billion, and so can a forgery.
 
 ## What's checked at run time
 The search's indexes are, and so are the limits on a step, a tolerance, a frame's size and a `Packet` that you build yourself. A call that breaks one panics, unless the compiler has refused it already.

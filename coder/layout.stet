@@ -81,3 +81,9 @@ pub proof fn damaged_byte_shows(bytes: [u8], at: Size, byte: u8) {
     crc.crc32_shows_change(crc.crc32_of(0, "sumcoder 1"), bytes[..end], at, byte)
   }
 }
+
+// A packet that's cut short isn't a packet, and nor is one with bytes added at its end.
+pub proof fn wrong_size_shows(bytes: [u8], cut: Size) {
+  require cut < bytes.size
+  claim not (is_packet(bytes) and is_packet(bytes[..cut]))
+}
