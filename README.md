@@ -48,7 +48,7 @@ A curve has its `values`, the `terms` that they're mixed from, and a `check`. `c
 demo/main.stet draws five vines' days, sent over a lossy radio, and bench/main.stet times 500 vines. To see the demo, run `stet build demo/main.stet -o tmp/demo` and then tmp/demo. The packet format is at the top of coder/packet.stet.
 
 ## Choosing the numbers
-- **Sums.** Allow about eight for each wave or step that you expect, and more if packets get lost. With 32, one lost packet leaves too few to check. On the benchmark's made-up days, 64 sums recover over 97% and 96 recover all, apart from pure noise. It hasn't been tried on real sensors.
+- **Sums.** Allow about 10 for each wave that you expect and 16 for each step, and more if packets get lost. A spike or a pulse is two steps. With 32, one lost packet leaves too few to check. On the benchmark's made-up days, 64 sums recover over 97% and 96 recover all, apart from pure noise. It hasn't been tried on real sensors.
 - **Step.** Rounding looks like noise of `step / √(12 × readings)` in each reading, so 32 is like 0.24 for 1,440 readings. Doubling the step saves a bit on each sum.
 - **Tolerance.** The error includes the sensor's own noise, and the margin is 1.3 to 2.5 times, so allow at least four times that noise.
 

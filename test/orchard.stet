@@ -3,7 +3,7 @@
 
 import cores
 import random { Rng }
-import sumcoder { Encoder, Inbox, Label, NothingToFit }
+import sumcoder { Encoder, Inbox, Label, NothingToFit, Term }
 import ../demo/vines { Kind }
 
 data Outcome { is_reliable: Bool, error: F64, bound: F64? }
@@ -75,6 +75,32 @@ fn check_rates(kind: Kind) {
   }
 }
 
+// The README allows 16 sums for each step, and 10 for each wave.
+fn check_allowance(has_steps: Bool) {
+  var rng = random.new(4), reliable = 0
+  for sensor in 0..200 {
+    terms = List.filled_by(if has_steps { 96 / 16 } else { 96 / 10 }, _ => Term {
+      shape: if has_steps { :step(rng.between(1, 1439)) } else { :sine(rng.between(1, 48)) },
+      amount: F64(rng.between(100, 300) * (2 * rng.below(2) - 1)),
+    })
+
+    day = List.filled_by(1440, time => {
+      value = terms.sum(term => term.amount * term.shape.value(time, 1440)) + 3.0 * rng.normal()
+      i16(value.round().to_int() else panic("it stays within a few thousand"))
+    })
+
+    if outcome<96>(Label { sensor: u16(sensor), day: 3 }, day, 32, () => false).is_reliable {
+      reliable += 1
+    }
+  }
+
+  if reliable < 190 {
+    fail Broken {
+      rule: "{reliable} of 200 days of {if has_steps { "steps" } else { "waves" }} passed",
+    }
+  }
+}
+
 fn check_bounds(kind: Awkward) {
   var rng = random.new(Int(kind)), checked = 0, exceeded = 0
   for sensor in 0..1000 {
@@ -96,4 +122,5 @@ fn check_bounds(kind: Awkward) {
 fn main() {
   _ = cores.map(Awkward.all, kind => check_bounds(kind))
   _ = cores.map(Kind.all, kind => check_rates(kind))
+  _ = cores.map([true, false], has_steps => check_allowance(has_steps))
 }
