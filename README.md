@@ -39,7 +39,7 @@ fn main() {
 | `Encoder<n>.new(label, step)` | Starts a day with n sums: 32, 64 and so on up to 256. The label seeds the pattern. |
 | `encoder.add(batch)` | Takes the next 16-bit readings, up to 65,535 in a day. They have to be evenly spaced, so if one is missed, repeat the last. |
 | `encoder.send(edit frame, transmit)` | Passes each packet to `transmit`. The frame needs at least 20 bytes, and 16 of each packet are its header and checksum. |
-| `parse(bytes)` | Reads a packet. With many sensors, keep an Inbox for each `packet.heading.label`. |
+| `parse(bytes)` | Reads a packet. An Inbox holds one sending, so with many sensors, or one that also sends partway through its day, keep one for each `packet.heading`. |
 | `inbox.accept(packet)` | Stores its sums. Packets may be lost, repeated or out of order. `inbox.missing()` counts the sums that are yet to arrive. |
 | `recover(inbox, tolerance)` | Returns `:reliable(curve)` or `:unreliable(curve, doubt)`. It fails if the sums give nothing to fit, as when fewer than two fitting sums arrived. |
 

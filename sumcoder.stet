@@ -33,7 +33,7 @@ pub type BadPacket = packet.BadPacket
 pub type Inbox = inboxes.Inbox
 pub type Misfit = inboxes.Misfit
 
-// Reads a packet that an Encoder sent. The label in its heading says which Inbox it belongs in.
+// Reads a packet that an Encoder sent. Its heading says which Inbox it belongs in.
 pub fn parse(bytes: [u8]) -> Packet fails BadPacket {
   claim same as packet.parse
   claim succeeds == packet.is_packet(bytes)

@@ -1,7 +1,7 @@
 // The README's example, and what it says of that day.
 
 import bytes { memory_size }
-import sumcoder { Encoder, Inbox, Label }
+import sumcoder { Encoder, Heading, Inbox, Label }
 
 test "the example's day takes about 250 bytes, and comes back without its first packet" {
   label = Label { sensor: 7, day: 100 }
@@ -24,4 +24,23 @@ test "an encoder of 96 sums takes about 400 bytes" {
   // The estimate rounds up, so it's taken of ten at once.
   encoders = [Encoder<96>.new(Label { sensor: 7, day: 100 }, 32); 10]
   expect memory_size(encoders) is some(size) and size <= 10 * 450
+}
+
+test "an inbox for each heading keeps both an early sending and the whole day" {
+  var encoder = Encoder<32>.new(Label { sensor: 7, day: 100 }, 1), frame = [u8(0); 51]
+  var inboxes = Map<Heading, Inbox>()
+  for reading in [i16(2000), 2250] {
+    encoder.add(List.filled(720, reading))
+    encoder.send(edit frame, bytes => {
+      packet = sumcoder.parse(bytes)
+      inboxes.get_or_insert(packet.heading, Inbox.new(packet.heading.label)).accept(packet)
+    })
+  }
+
+  last_values = inboxes.values().map(inbox => {
+    :reliable(curve) = sumcoder.recover(inbox, 1.0) else panic("unreliable")
+    (curve.values.size, curve.values[curve.values.size - 1].round())
+  })
+
+  expect last_values == [(720, 2000.0), (1440, 2250.0)]
 }
