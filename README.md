@@ -50,9 +50,12 @@ demo/main.stet draws five vines' days, sent over a lossy radio, and bench/main.s
 ## Choosing the numbers
 - **Sums.** Allow about 10 for each wave that you expect and 16 for each step, and more if packets get lost. A spike or a pulse is two steps. With 32, one lost packet leaves too few to check. On the benchmark's made-up days, 64 sums recover over 97% and 96 recover all, apart from pure noise. It hasn't been tried on real sensors.
 - **Step.** Rounding looks like noise of `step / √(12 × readings)` in each reading, so 32 is like 0.24 for 1,440 readings. Doubling the step saves a bit on each sum.
-- **Tolerance.** The error includes the sensor's own noise, and the margin is 1.3 to 2.5 times, so allow at least four times that noise.
+- **Tolerance.** The error includes the sensor's own noise, and the margin is 1.3 to 2.5 times, so allow at least four times that noise. Rounding needs up to about `2 × step / √readings` on top, which matters on a short day.
 
-**The check is statistical.** A curve whose error is just over the tolerance passes up to about one time in 100, and a worse one less often. It's also an average over the day, so a reliable curve can lack a brief spike.
+**The check is statistical.** A curve whose error is just over the tolerance passes up to about one time in 100, and a worse one usually less often.
+- That's for one call of `recover`. Calling it after each packet until it passes gives a bad curve many tries, and in one trial the bound then failed on 4 days in 100. So wait for all the packets that you expect.
+- It's an average over the day, so a reliable curve can lack a brief spike. With only 8 check sums, two equal errors of any size cancel in all of them one time in 256.
+- It judges the `values`, and not the `terms`. Different mixes can add up to nearly the same curve, and some have large amounts that cancel.
 
 On one core of a Xeon server, with 96 sums, encoding takes 8 ns a reading in large batches, and recovering 1,440 readings takes 3 to 4 ms. The longest day with 256 sums takes about 0.3 s, or over 1 s if it has dozens of steps.
 
@@ -77,14 +80,16 @@ The proof is about the packets of one sending. An inbox can't tell apart two tha
 - A curve has a value for each reading, which is what its terms add up to. It has at most half as many terms as there are fitting sums.
 - The mismatch is worked out from those very values, as the root mean square of their misses on the check sums, over √readings. The error bound adds half a step, over √readings too, and multiplies that by the margin for chance.
 - A curve is reliable exactly when at least 8 check sums arrived, and that bound is within your tolerance. The doubt says which of the two failed.
+- `recover` never runs forever. How long it takes, and that it doesn't panic, are only tested.
 
 These are about the calls of `recover` that return, and about its floating-point arithmetic as it's written. They don't say that the margin is large enough, that a curve is found, or that it's any good.
 
 ## What's only tested
 - That the margin is right, that the mismatch and its bound measure the true error, and how often a bad curve passes. test/orchard.stet tries the bound on about 5,000 awkward days.
-- That the search finds a good curve from the sums that it's given, at the rates above, and that it ends without a panic. Its arithmetic is compared with plain versions.
+- That the search finds a good curve from the sums that it's given, at the rates above, and never one that explains them worse than a flat line does. Its arithmetic is compared with plain versions.
 - That the shapes have the right values, and that no wave is faster than 24 cycles a day.
 - That the format is the one that sensors already send. tests/format.tests takes fixed readings to fixed bytes, and those bytes to a curve. The values come from a second implementation in Python, and not from a real sensor.
+- That an encoder of 96 sums takes about 400 bytes.
 - That codes are no wider than they need be, and that sending stops when `transmit` fails.
 - That another sensor or day has unrelated signs.
 
