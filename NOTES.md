@@ -5,7 +5,7 @@
 - **How large are a reading and a day?** The spec doesn't say. A reading is 16 bits and a sum is 32, to keep the encoder small. So a day has at most 65,535 readings, which is one every 1.4 seconds.
 - **May a receiver check a day again as more packets arrive?** The margin is for one check, so stopping at the first pass lets more bad curves through. The README says to wait. A wider margin would allow it, and would doubt more good curves.
 - **Can two days share a label, as when two sensors are given one number?** It's assumed that they can't, and an inbox may mix their sums. Telling them apart would need another field in each packet, and so a new format.
-- **What processor do the sensors have?** The encoder can only be called from Stet, which builds for 64-bit processors alone. A microcontroller would need its own encoder, written from the tops of coder/pattern.stet and coder/packet.stet.
+- **What processor do the sensors have?** The encoder can only be called from Stet, which can't build for a microcontroller. One would need its own encoder, written from the tops of coder/pattern.stet and coder/packet.stet.
 
 ## Rules that must always hold
 1. The encoder's memory never grows, however many readings it takes.

@@ -80,9 +80,9 @@ The proof is about the packets of one sending. An inbox can't tell apart two tha
 - A curve has a value for each reading, which is what its terms add up to. It has at most half as many terms as there are fitting sums.
 - The mismatch is worked out from those very values, as the root mean square of their misses on the check sums, over √readings. The error bound adds half a step, over √readings too, and multiplies that by the margin for chance.
 - A curve is reliable exactly when at least 8 check sums arrived, and that bound is within your tolerance. The doubt says which of the two failed.
-- `recover` never runs forever. How long it takes, and that it doesn't panic, are only tested.
+- `recover` never runs forever. That it doesn't stall or panic is only tested.
 
-These are about the calls of `recover` that return, and about its floating-point arithmetic as it's written. They don't say that the margin is large enough, that a curve is found, or that it's any good.
+The others are about the calls of `recover` that return, and about its floating-point arithmetic as it's written. They don't say that the margin is large enough, that a curve is found, or that it's any good.
 
 ## What's only tested
 - That the margin is right, that the mismatch and its bound measure the true error, and how often a bad curve passes. test/orchard.stet tries the bound on about 5,000 awkward days.
