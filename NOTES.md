@@ -1,24 +1,31 @@
 # Notes
 
 ## Open questions about the spec
-- **What counts as failing the check?** The spec gives no threshold. Here the caller gives a tolerance, in the readings' own units, and a curve passes only if the check sums show its root-mean-square error to be within that, with a margin for their being few and rounded. A short spike barely moves such an average, so a reliable curve can lack one.
-- **How large are a reading and a day?** The spec doesn't say. A reading is 16 bits and a sum is 32, to keep the encoder small. So a day has at most 65,535 readings, which is one every 1.4 seconds.
-- **May a receiver check a day again as more packets arrive?** The margin is for one check, so stopping at the first pass lets more bad curves through. The README says to wait. A wider margin would allow it, and would doubt more good curves.
-- **Can two days share a label, as when two sensors are given one number?** It's assumed that they can't, and an inbox may mix their sums. Telling them apart would need another field in each packet, and so a new format.
-- **What processor do the sensors have?** The encoder can only be called from Stet, which can't build for a microcontroller. One would need its own encoder, written from the tops of coder/pattern.stet and coder/packet.stet.
+None.
 
 ## Rules that must always hold
-1. The encoder's memory never grows, however many readings it takes.
-2. The sums are the same however the readings are batched, and none overflows.
+1. The encoder's memory never grows, however many readings it takes or misses.
+2. The sums and packets are the same however the readings and markings are batched, and no sum overflows.
 3. Check sums never influence the curve. They only judge it.
 4. A curve that fails the check, or that can't be checked, is never called reliable.
 5. A sum that didn't arrive is left out. It's never taken for zero.
 6. A sum arrives within half a rounding step of its true value, or not at all. A packet that's damaged, or from another sensor or day, changes nothing.
+7. A missed reading is never taken for zero, or shown as a value, whichever packets are lost.
 
 ## Other rules
+- The caller gives a tolerance, in the readings' own units. A curve passes only if the check sums show its root-mean-square error to be within that, with a margin for their being few and rounded. The margin is for one check, made once the packets are in.
+- A reading is 16 bits, and a day has at most 65,535, including those that were missed.
+- No two days share a label. If they did, an inbox might mix their sums.
+- The encoder is only called from Stet. There's none for a microcontroller.
 - Every fourth sum is a check sum. A curve has at most half as many terms as there are fitting sums, so one such sum gives no curve. No wave is faster than 24 cycles a day, or than a cycle every two readings.
-- A day is as long as the readings that it was given. An encoder can send partway through and carry on, but an inbox holds one sending: its first packet fixes the number of readings, and it refuses packets with another.
+- A day is as long as the readings that it took and missed. An encoder can send partway through and carry on, but an inbox holds one sending: its first packet fixes the number of readings and the gaps, and it refuses packets with others.
 - If two packets disagree about a sum, the first one stands.
-- A day with no readings can't be sent.
+- A day with no reading taken can't be sent, however many were missed. That's the refusal that's given, even if the frame is too small as well.
 - A sum that's halfway between two steps is rounded away from zero.
 - A curve's values aren't rounded, or limited to the range of a reading.
+- A missed reading keeps its place in the day, and adds nothing to any sum. Marking none changes nothing, and is never refused.
+- A gap is an unbroken run of missed readings, however many markings it took. A day has at most six, and the sixth can still be lengthened. If a marking would both open a seventh and pass 65,535 readings, it's refused because the day is full.
+- A day with no gap is sent in the same bytes as before there were gaps. Each packet of any other day lists all of its gaps, and a receiver from before then refuses it.
+- The smallest frame that a day can be sent in depends only on how many gaps it has, and not on its sums.
+- A packet is malformed if it has over six gaps, if one is empty or runs past the day's end, if they touch, overlap or are out of order, or if they leave no reading taken.
+- A curve's waves are timed to the whole day. Its fit, mismatch, bound and verdict are about the readings taken alone. No step begins at a missed time, so a change of level across a gap is a step at the first reading after it.
