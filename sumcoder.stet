@@ -6,11 +6,14 @@ pub module
 
 import ./coder/check
 import ./coder/encoder
+import ./coder/gaps
 import ./coder/inbox as inboxes
 import ./coder/packet
 import ./coder/pattern
 import ./coder/recover as recovery
 import ./fit/shapes
+
+pub type GapCount = gaps.GapCount
 
 // On the sensor.
 
@@ -21,12 +24,14 @@ pub type ReadingCount = pattern.ReadingCount
 pub type DayFull = encoder.DayFull
 pub type EmptyDay = encoder.EmptyDay
 
-pub const min_frame_size = packet.min_frame_size
+pub const min_frame_size: Size = packet.min_frame_size
 
 // On the receiver.
 
 pub type Packet = packet.Packet
 pub type Heading = packet.Heading
+pub type Gaps = gaps.Gaps
+pub type Gap = gaps.Gap
 pub type SumCount = pattern.SumCount
 pub type SumIndex = pattern.SumIndex
 pub type BadPacket = packet.BadPacket

@@ -12,7 +12,8 @@ Misfit is Shown {
   fn text(self) -> Text {
     match self {
       :other_label(label) => "the packet is for sensor {label.sensor} on day {label.day}"
-      :other_heading => "the packet's readings, step or number of sums differ from earlier ones'"
+      :other_heading =>
+        "the packet's readings, gaps, step or number of sums differ from earlier ones'"
       :contradicts(index) => "sum {index} has already arrived with another value"
     }
   }

@@ -1,3 +1,5 @@
+import ./helpers { gaps_of }
+
 const vine = Label { sensor: 7, day: 100 }
 const day = Heading { label: vine, readings: 1440, step: 10, sum_count: 32 }
 
@@ -40,6 +42,7 @@ test "a packet that disagrees with an earlier one changes nothing" {
     Heading { ..day, readings: 1441 },
     Heading { ..day, step: 20 },
     Heading { ..day, sum_count: 64 },
+    Heading { ..day, gaps: gaps_of([(600, 1)]) },
   ] {
     expect inbox.accept(Packet { heading, first: 9, codes: [1] }) fails :other_heading
   }

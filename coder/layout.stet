@@ -8,13 +8,37 @@ pub spec fn is_packet(bytes: [u8]) -> Bool {
   bytes.size > 16
     and bytes.load_le16(4) >= 1
     and bytes.load_le16(6) >= 1
-    and 1 <= bytes[8] <= 8
-    and bytes[9] <= bytes[10] < 32 * bytes[8]
+    and 1 <= bytes[8] % 16 <= 8
+    and bytes[8] / 16 <= 6
+    and bytes[9] <= bytes[10] < 32 * (bytes[8] % 16)
     and 1 <= bytes[11] <= 32
-    and bytes.size == 16 + ((bytes[10] - bytes[9] + 1) * bytes[11] + 7) / 8
+    and bytes.size == 16 + 4 * (bytes[8] / 16) + ((bytes[10] - bytes[9] + 1) * bytes[11] + 7) / 8
+    and has_possible_gaps(bytes, bytes[8] / 16, bytes.load_le16(4))
     and bytes.load_le32(bytes.size - 4)
       == crc.crc32_of(crc.crc32_of(0, "sumcoder 1"), bytes[..bytes.size - 4])
 }
+
+// Whether a sensor could have had a packet's first few gaps, in a day of this many readings.
+// There's a reading between any two, so only a single gap could leave none taken.
+spec fn has_possible_gaps(bytes: [u8], count: Int, readings: Int) -> Bool {
+  bytes.size >= 12 + 4 * count
+    and (every i in 0..count { 1 <= gap_length(bytes, i) < readings })
+    and (every i in 0..count { gap_start(bytes, i) + gap_length(bytes, i) <= readings })
+    and every i in 1..count {
+      gap_start(bytes, i - 1) + gap_length(bytes, i - 1) < gap_start(bytes, i)
+    }
+}
+
+// Whether a packet's list of gaps begins with these.
+spec fn lists_gaps(bytes: [u8], gaps: [Gap]) -> Bool {
+  bytes.size >= 12 + 4 * gaps.size and every i, gap in gaps {
+    gap_start(bytes, i) == gap.start and gap_length(bytes, i) == gap.length
+  }
+}
+
+spec fn gap_start(bytes: [u8], i: Int) -> Int { bytes.load_le16(12 + 4 * i) }
+
+spec fn gap_length(bytes: [u8], i: Int) -> Int { bytes.load_le16(14 + 4 * i) }
 
 // Whether the bytes are a packet with this heading, for this many sums from the first.
 pub spec fn has_header(bytes: [u8], heading: Heading, first: Int, count: Int) -> Bool {
@@ -23,14 +47,23 @@ pub spec fn has_header(bytes: [u8], heading: Heading, first: Int, count: Int) ->
     and bytes.load_le16(2) == heading.label.day
     and bytes.load_le16(4) == heading.readings
     and bytes.load_le16(6) == heading.step
-    and 32 * bytes[8] == heading.sum_count
+    and 32 * (bytes[8] % 16) == heading.sum_count
+    and bytes[8] / 16 == heading.gaps.count
+    and lists_gaps(bytes, heading.gaps.list())
     and bytes[9] == first
     and bytes[10] == first + count - 1
 }
 
 // Whether a packet has this code at a place among its codes.
 pub spec fn has_code(bytes: [u8], place: Int, code: i32) -> Bool {
-  bytes.size > 16 and holds_code(bytes[12..bytes.size - 4], place * bytes[11], bytes[11], code)
+  bytes.size > 16
+    and bytes.size > 16 + 4 * (bytes[8] / 16)
+    and holds_code(
+      bytes[12 + 4 * (bytes[8] / 16)..bytes.size - 4],
+      place * bytes[11],
+      bytes[11],
+      code,
+    )
 }
 
 // Whether some bits are a code in two's complement, where the last stands for all higher ones.

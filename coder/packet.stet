@@ -3,38 +3,57 @@
 //
 //   2 bytes   the sensor
 //   2 bytes   the day
-//   2 bytes   how many readings the day has, at least 1
+//   2 bytes   how many readings the day has, taken or missed, at least 1
 //   2 bytes   the rounding step, at least 1
-//   1 byte    how many sums the day has, divided by 32
+//   1 byte    in the low four bits, how many sums the day has, divided by 32, and in the high
+//             four, how many gaps it has, up to 6
 //   1 byte    the index of this packet's first sum
 //   1 byte    the index of its last
 //   1 byte    the width of a code in bits, from 1 to 32
+//   4 bytes   for each gap, in order: its first time and then its length, in 2 bytes each
 //   …         a code for each sum, in two's complement, lowest bit first, padded to a whole byte.
 //             The rounded sum is its code times the step
 //   4 bytes   the CRC-32 of the format's name followed by the bytes above
+//
+// A gap isn't empty, lies within the day and doesn't touch the next, and some reading was taken.
+// A receiver from before there were gaps finds too many sums in a packet that has any, and so
+// refuses it. Giving such packets another format name would let one damaged byte turn either kind
+// into the other.
 
 part layout
 
 import crc
-import ./pattern { Label, SumCount, SumIndex, block_size, max_readings, max_sums }
+import ./gaps as day_gaps { Gap, GapCount, Gaps, no_gaps }
+import ./pattern { Label, ReadingCount, SumCount, SumIndex, block_size, max_readings, max_sums }
 
 must not panic
 
 // The name isn't sent, but a packet of any other version fails its checksum.
 const format_name = "sumcoder 1"
 const header_size = 12
+const gap_size = 4
 const checksum_size = 4
 const max_width = 32
 
-// A frame of this size has room for one code of any width.
-pub const min_frame_size = header_size + max_width / 8 + checksum_size
+// Returns the size of a frame that has room for this many gaps, and one code of any width.
+pub fn frame_size_for(gaps: GapCount) -> Size { packet_size(gaps, 1, max_width) }
+
+pub const min_frame_size = frame_size_for(0)
 
 pub type Step = Int where 1 <= it <= 65_535
 type Width = Int where 1 <= it <= max_width
 
-// What all the packets of one day agree on.
-pub data Heading { label: Label, readings: Int, step: Step, sum_count: SumCount }
-  where 1 <= readings <= max_readings
+// What all the packets of one day agree on. The readings include those that were missed.
+pub data Heading {
+  label: Label,
+  readings: Int,
+  step: Step,
+  sum_count: SumCount,
+  gaps: Gaps = no_gaps,
+} where gaps.end() <= readings <= max_readings and gaps.missed() < readings
+
+// Returns how many of the day's readings weren't missed.
+pub fn Heading.taken(self) -> ReadingCount { @readings - @gaps.missed() }
 
 // A run of a day's sums, each as a multiple of the step.
 pub data Packet { heading: Heading, first: SumIndex, codes: List<i32> }
@@ -65,20 +84,22 @@ pub fn round(sum: i32, step: Step) -> i32 {
 // Rounds the sums and writes them to the frame, a packet at a time, and passes each to transmit.
 pub fn write_all<E>(heading: Heading, sums: [i32], edit frame: [u8], transmit: fn([u8]) fails E)
     fails E {
-  require sums.size == heading.sum_count, frame.size >= min_frame_size
+  require sums.size == heading.sum_count, frame.size >= frame_size_for(heading.gaps.count)
 
   width = width_needed(sums, heading.step)
-  per_packet = min((frame.size - header_size - checksum_size) * 8 / width, max_sums)
+  room = frame.size - codes_start(heading.gaps.count) - checksum_size
+  per_packet = min(room * 8 / width, max_sums)
   for first in 0..sums.size by per_packet {
     run = sums[first..min(first + per_packet, sums.size)]
-    size = packet_size(run.size, width)
+    size = packet_size(heading.gaps.count, run.size, width)
     write(heading, first, run, width, edit frame[..size])
     transmit(frame[..size])
   }
 }
 
 fn write(heading: Heading, first: SumIndex, run: [i32], width: Width, edit out: [u8]) {
-  require 1 <= run.size <= max_sums - first, out.size == packet_size(run.size, width)
+  require 1 <= run.size <= max_sums - first
+  require out.size == packet_size(heading.gaps.count, run.size, width)
   proved require first + run.size <= heading.sum_count
   proved require every sum in run { fits(round(sum, heading.step), width) }
   claim has_header(out, heading, first, run.size)
@@ -88,25 +109,27 @@ fn write(heading: Heading, first: SumIndex, run: [i32], width: Width, edit out: 
   out.store_le16(2, heading.label.day)
   out.store_le16(4, u16(heading.readings))
   out.store_le16(6, u16(heading.step))
-  out[8] = u8(heading.sum_count / block_size)
+  out[8] = u8(16 * heading.gaps.count + heading.sum_count / block_size)
   out[9] = u8(first)
   out[10] = u8(first + run.size - 1)
   out[11] = u8(width)
+  for i, gap in heading.gaps.list() {
+    out.store_le16(header_size + gap_size * i, gap.start)
+    out.store_le16(header_size + gap_size * i + 2, gap.length)
+  }
 
-  end = out.size - checksum_size
-  out[header_size..end].fill(0)
-  spec header = out[..header_size]
+  (start, end) = (codes_start(heading.gaps.count), out.size - checksum_size)
+  out[start..end].fill(0)
+  spec header = out[..start]
   for i, sum in run {
-    invariant out[..header_size] == header
-    invariant every bit in i * width..8 * (end - header_size) {
-      not is_set(out[header_size..end], bit)
-    }
+    invariant out[..start] == header
+    invariant every bit in i * width..8 * (end - start) { not is_set(out[start..end], bit) }
 
     invariant every j in 0..i {
-      holds_code(out[header_size..end], j * width, width, round(run[j], heading.step))
+      holds_code(out[start..end], j * width, width, round(run[j], heading.step))
     }
 
-    put_code(edit out[header_size..end], i * width, width, round(sum, heading.step))
+    put_code(edit out[start..end], i * width, width, round(sum, heading.step))
   }
 
   out.store_le32(end, checksum(out[..end]))
@@ -122,28 +145,49 @@ pub fn parse(bytes: [u8]) -> Packet fails BadPacket {
     every i, code in result.codes { has_code(bytes, i, code) }
   }
 
-  if bytes.size < packet_size(1, 1) { fail :too_short }
+  if bytes.size < packet_size(0, 1, 1) { fail :too_short }
   end = bytes.size - checksum_size
   if bytes.load_le32(end) != checksum(bytes[..end]) { fail :wrong_checksum }
 
   label = Label { sensor: bytes.load_le16(0), day: bytes.load_le16(2) }
   readings = Int(bytes.load_le16(4))
   step = Step.of(bytes.load_le16(6)) else fail :malformed
-  sum_count = SumCount.of(Int(bytes[8]) * block_size) else fail :malformed
+  sum_count = SumCount.of(Int(bytes[8]) % 16 * block_size) else fail :malformed
+  gap_count = GapCount.of(bytes[8] / 16) else fail :malformed
   (first, last) = (Int(bytes[9]), Int(bytes[10]))
   width = Width.of(bytes[11]) else fail :malformed
   if readings == 0 or last < first or last >= sum_count { fail :malformed }
   count = last - first + 1
-  if bytes.size != packet_size(count, width) { fail :malformed }
+  if bytes.size != packet_size(gap_count, count, width) { fail :malformed }
+  gaps = read_gaps(bytes, gap_count, readings) else fail :malformed
 
-  codes = List.filled_by(count, i => code_at(bytes[header_size..end], i * width, width))
-  Packet { heading: Heading { label, readings, step, sum_count }, first, codes }
+  packed = bytes[codes_start(gap_count)..end]
+  codes = List.filled_by(count, i => code_at(packed, i * width, width))
+  Packet { heading: Heading { label, readings, step, sum_count, gaps }, first, codes }
 }
 
-fn packet_size(count: Int, width: Width) -> Size {
+// Returns a packet's gaps, or none if no sensor could have had them.
+fn read_gaps(bytes: [u8], count: GapCount, readings: ReadingCount) -> Gaps? {
+  require bytes.size >= codes_start(count)
+
+  var gaps = no_gaps
+  for i in 0..count {
+    at = header_size + gap_size * i
+    gap = Gap { start: bytes.load_le16(at), length: bytes.load_le16(at + 2) }
+    if gap.length == 0 or gap.end() > readings { return none }
+    if i > 0 and gap.start <= gaps.end() { return none }
+    gaps.add(gap) catch _ { return none }
+  }
+
+  if gaps.missed() < readings { gaps } else { none }
+}
+
+fn codes_start(gaps: GapCount) -> Size { header_size + gap_size * gaps }
+
+fn packet_size(gaps: GapCount, count: Int, width: Width) -> Size {
   require 0 <= count <= max_sums
 
-  header_size + (count * width + 7) / 8 + checksum_size
+  codes_start(gaps) + (count * width + 7) / 8 + checksum_size
 }
 
 fn checksum(bytes: [u8]) -> u32 { crc.crc32(crc.crc32(0, format_name), bytes) }

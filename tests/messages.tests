@@ -6,7 +6,7 @@ test "each refusal explains itself" {
   expect "{BadPacket.too_short}" == "the packet is too short to hold a sum"
   expect "{BadPacket.malformed}" == "the packet's header is impossible, or doesn't match its size"
   expect "{Misfit.other_heading}"
-    == "the packet's readings, step or number of sums differ from earlier ones'"
+    == "the packet's readings, gaps, step or number of sums differ from earlier ones'"
   expect "{BadPacket.wrong_checksum}" == "the packet is damaged, or in another format"
   expect "{Misfit.other_label(Label { sensor: 7, day: 9 })}"
     == "the packet is for sensor 7 on day 9"
