@@ -4,8 +4,8 @@
 // The strength is the gain from adding the pulse, times the number of sums that are still free.
 internal data Pulse { start: Size, end: Size, strength: F64 }
 
-// Takes the residual's product with the step at each time. A pulse's product is the difference of
-// two of those, and its energy is about its width times the number of sums. Only some widths are
+// Takes the residual's product with the step at each reading. A pulse's product is the difference
+// of two of those, and its energy is about its width times the number of sums. Only some widths are
 // tried, since the search moves each edge into place afterward.
 internal fn strongest(products: [F64]) -> Pulse? {
   var best: Pulse? = none, strength = 0.0, width = 1

@@ -56,7 +56,7 @@ pub fn fit(heading: Heading, indexes: [SumIndex], values: [F64]) -> List<Term> {
   claim 2 * result.size <= values.size
 
   if values.size < 2 { return [] }
-  catalog = Catalog.new(Signs.new(heading.label, heading.readings, indexes))
+  catalog = Catalog.new(Signs.new(heading.label, heading.readings, indexes, heading.gaps))
   var mix = Mix.new(catalog, values)
   if not mix.can_add(catalog, 0) { return [] }
   mix.add(catalog, 0)
@@ -235,7 +235,7 @@ fn Problem.prices_of(self, mix: Mix) -> F64 {
   total
 }
 
-// A step is equally likely at any time, and a slow wave is likelier than a fast one.
+// A step is equally likely at any reading, and a slow wave is likelier than a fast one.
 fn Problem.price(self, id: Size) -> F64 {
   match @catalog.shape(id) {
     :level => 0.0

@@ -26,8 +26,8 @@ fn angle(half_cycles: Size, time: Size, readings: Size) -> F64 {
   pi * F64(half_cycles) * (F64(time) + 0.5) / F64(readings)
 }
 
-// Numbers the shapes. The level is 0, and a step is its own time. The waves follow, slowest first,
-// as a cosine and then a sine.
+// Numbers the shapes. The level is 0, and a step is the column of its first reading, so none begins
+// in a gap. The waves follow, slowest first, as a cosine and then a sine.
 internal type Catalog {
   signs: Signs,
   wave_sums: List<List<F64>>,
@@ -38,9 +38,9 @@ internal type Catalog {
 internal fn Catalog.new(take signs: Signs) -> Catalog {
   // With less than a reading for each half cycle, a wave would look just like a slower one.
   waves = 2 * min(max_half_cycles, signs.readings)
-  var wave_sums = List<List<F64>>(), signals = List.filled(signs.readings, [0.0; lanes])
+  var wave_sums = List<List<F64>>(), signals = List.filled(signs.columns(), [0.0; lanes])
   for first in 0..waves by lanes {
-    draw_waves(1 + first / 2, edit signals)
+    draw_waves(1 + first / 2, signs, edit signals)
     sums = signs.sums_of(signals)
     for k in 0..min(lanes, waves - first) { wave_sums.push(sums.map(row => row[k])) }
   }
@@ -51,18 +51,24 @@ internal fn Catalog.new(take signs: Signs) -> Catalog {
 
 // Fills the lanes with a cosine and a sine for each of four speeds. Each reading's values come
 // from turning the last's by a fixed angle, which is many times faster than calling cos and sin.
-simd fn draw_waves(slowest: Size, edit signals: [Lanes]) {
+simd fn draw_waves(slowest: Size, signs: Signs, edit signals: [Lanes]) {
   var now = [0.0; lanes], keep = [0.0; lanes], cross = [0.0; lanes]
   for k in 0..lanes by 2 {
-    start = angle(slowest + k / 2, 0, signals.size)
+    start = angle(slowest + k / 2, 0, signs.readings)
     (now[k], now[k + 1]) = (start.cos(), start.sin())
     turn = 2.0 * start
     (keep[k], keep[k + 1]) = (turn.cos(), turn.cos())
     (cross[k], cross[k + 1]) = (-turn.sin(), turn.sin())
   }
 
-  for edit signal in signals {
-    signal = now
+  // The waves keep turning through a gap.
+  var column = 0
+  for time in 0..signs.readings {
+    if signs.times.get(column) == u16(time) {
+      signals[column] = now
+      column += 1
+    }
+
     last = now
     for k in 0..lanes { now[k] = last[k] * keep[k] + last[k ^ 1] * cross[k] }
   }
@@ -70,11 +76,11 @@ simd fn draw_waves(slowest: Size, edit signals: [Lanes]) {
 
 internal fn Catalog.size(self) -> Size { @energies.size }
 
-internal fn Catalog.first_wave(self) -> Size { @signs.readings }
+internal fn Catalog.first_wave(self) -> Size { @signs.columns() }
 
 internal fn Catalog.shape(self, id: Size) -> Shape {
   if id == 0 { return :level }
-  if id < @first_wave() { return :step(id) }
+  if id < @first_wave() { return :step(@signs.times[id]) }
   wave = id - @first_wave()
   if wave % 2 == 0 { :cosine(1 + wave / 2) } else { :sine(1 + wave / 2) }
 }
@@ -89,9 +95,9 @@ internal fn Catalog.products(self, weights: [F64]) -> List<F64> {
   var products = List.filled(@size(), 0.0)
   @signs.spread(weights, edit products[..@first_wave()])
   var total = 0.0
-  for time in reverse 0..@first_wave() {
-    total += products[time]
-    products[time] = total
+  for column in reverse 0..@first_wave() {
+    total += products[column]
+    products[column] = total
   }
 
   for wave, sums in @wave_sums { products[@first_wave() + wave] = math.dot(sums, weights) }

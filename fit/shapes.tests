@@ -1,3 +1,4 @@
+import ../coder/helpers { gaps_of }
 import ../coder/pattern { Label, SumIndex }
 
 test "a shape's values" {
@@ -8,19 +9,27 @@ test "a shape's values" {
 }
 
 test "the catalog's sums are those of its shapes, drawn a reading at a time" {
-  readings = each(1, 2, 7, 120)
+  (readings, gaps) = each(
+    (1, gaps_of([])),
+    (2, gaps_of([])),
+    (7, gaps_of([])),
+    (120, gaps_of([])),
+    (7, gaps_of([(0, 6)])),
+    (120, gaps_of([(0, 3), (4, 1), (50, 20), (110, 10)])),
+  )
+
   label = Label { sensor: 7, day: 100 }
   rows: List<SumIndex> = [0, 1, 2, 4, 5, 30, 32, 33, 200, 254]
   weights = rows.map(row => F64(row % 7) - 2.5)
-  catalog = Catalog.new(Signs.new(label, readings, rows))
+  catalog = Catalog.new(Signs.new(label, readings, rows, gaps))
   products = catalog.products(weights)
-  expect catalog.size() == readings + min(96, 2 * readings)
+  expect catalog.size() == readings - gaps.missed() + min(96, 2 * readings)
 
   for id in 0..catalog.size() {
     sums = rows.map(row => {
       List
         .filled_by(readings, time => {
-          value = catalog.shape(id).value(time, readings)
+          value = if gaps.has(time) { 0.0 } else { catalog.shape(id).value(time, readings) }
           if pattern.subtracts(label, row, u16(time)) { -value } else { value }
         })
         .sum()
@@ -30,4 +39,11 @@ test "the catalog's sums are those of its shapes, drawn a reading at a time" {
     expect (products[id] - math.dot(sums, weights)).abs() < 1e-9
     expect (catalog.energies[id] - math.dot(sums, sums)).abs() < 1e-8
   }
+}
+
+test "a step begins at each reading taken but the first, and never in a gap" {
+  gaps = gaps_of([(0, 2), (4, 3), (9, 1)])
+  catalog = Catalog.new(Signs.new(Label { sensor: 7, day: 100 }, 10, [0, 1], gaps))
+  expect List.filled_by(catalog.first_wave(), id => catalog.shape(id))
+    == [:level, :step(3), :step(7), :step(8)]
 }
