@@ -28,7 +28,10 @@ fn main() {
   }
 
   match sumcoder.recover(inbox, 10.0) {
-    :reliable(curve) => Console.print("noon: {curve.values[720].to_fixed(0)}")  // noon: 2070
+    :reliable(curve) => {
+      noon = curve.values[720]?.to_fixed(0) else "missed"
+      Console.print("noon: {noon}")  // noon: 2070
+    }
     :unreliable(_, doubt) => Console.print("unreliable: {doubt}")
   }
 }

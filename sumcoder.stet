@@ -57,7 +57,8 @@ pub type Doubt = check.Doubt
 pub type NothingToFit = recovery.NothingToFit
 
 // Fits a curve to the sums that have arrived. It's reliable only if the check sums show that its
-// root-mean-square error is within the tolerance. That error includes the sensor's own noise.
+// root-mean-square error is within the tolerance. That error is over the readings taken, and
+// includes the sensor's own noise.
 pub fn recover(inbox: Inbox, tolerance: Tolerance) -> Recovery fails NothingToFit {
   claim same as recovery.recover
   claim terminates
@@ -76,12 +77,16 @@ pub fn recover(inbox: Inbox, tolerance: Tolerance) -> Recovery fails NothingToFi
     2 * result.curve().terms.size <= inboxes.arrived(inbox.sums, false).size
   }
 
-  // There's a value for each reading, and it's just what the terms add up to.
+  // There's a value for each reading taken and for no other, and it's what the terms add up to.
   claim if succeeds {
     inbox.heading is some(day)
       and result.curve().values.size == day.readings
-      and every time, value in result.curve().values {
-        identical(value, recovery.total_at(result.curve().terms, time, day.readings))
+      and every time, slot in result.curve().values {
+        match slot {
+          none => day.gaps.has(time)
+          some(value) => not day.gaps.has(time)
+            and identical(value, recovery.total_at(result.curve().terms, time, day.readings))
+        }
       }
   }
 

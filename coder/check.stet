@@ -2,6 +2,7 @@
 //
 // Each sum gives every reading a random sign. So if the curve was found without seeing a sum, the
 // square of their difference is on average the curve's total squared error, whatever its shape.
+// A missed reading is in no sum, so that total is averaged over the readings taken alone.
 
 import ./inbox { Sum }
 import ./packet { Heading }
@@ -34,17 +35,20 @@ Doubt is Shown {
   }
 }
 
-internal fn measure(heading: Heading, checks: [Sum], curve: [F64]) -> Check {
+internal fn measure(heading: Heading, checks: [Sum], curve: [F64?]) -> Check {
   require curve.size == heading.readings
   claim result.sums == checks.size
   claim (result.mismatch is none) == checks.is_empty()
   claim (result.error_bound is none) == (checks.size < 8)
 
-  // The mismatch is the root mean square of what the curve misses each sum by, for each reading.
+  // The mismatch is the root mean square of what the curve misses each sum by, for each reading
+  // taken.
   claim if result.mismatch is some(measured) {
     identical(
       measured,
-      (squared_misses(heading.label, checks, curve) / F64(checks.size) / F64(curve.size)).sqrt(),
+      (
+        squared_misses(heading.label, checks, curve) / F64(checks.size) / F64(heading.taken())
+      ).sqrt(),
     )
   }
 
@@ -52,7 +56,7 @@ internal fn measure(heading: Heading, checks: [Sum], curve: [F64]) -> Check {
   claim if result.mismatch is some(measured) and result.error_bound is some(bound) {
     identical(
       bound,
-      (measured + F64(heading.step) / 2.0 / F64(curve.size).sqrt()) * margin(checks.size),
+      (measured + F64(heading.step) / 2.0 / F64(heading.taken()).sqrt()) * margin(checks.size),
     )
   }
 
@@ -65,13 +69,13 @@ internal fn measure(heading: Heading, checks: [Sum], curve: [F64]) -> Check {
     squares += (F64(sum.value) - predicted(heading, sum.index, curve)).powi(2)
   }
 
-  mismatch = (squares / F64(checks.size) / F64(heading.readings)).sqrt()
+  mismatch = (squares / F64(checks.size) / F64(heading.taken())).sqrt()
   if checks.size < min_checks {
     return Check { sums: checks.size, mismatch, error_bound: none }
   }
 
   // Rounding may have moved every sum half a step toward the curve, and hidden that much error.
-  hidden = F64(heading.step) / 2.0 / F64(heading.readings).sqrt()
+  hidden = F64(heading.step) / 2.0 / F64(heading.taken()).sqrt()
   Check { sums: checks.size, mismatch, error_bound: (mismatch + hidden) * margin(checks.size) }
 }
 
@@ -88,12 +92,13 @@ internal fn Check.doubt(self, tolerance: Tolerance) -> Doubt? {
 
 // Returns the sum that the sensor would have kept if its readings had been the curve. This shares
 // none of the fit's tuned code, so that a mistake there can't vouch for itself.
-fn predicted(heading: Heading, index: SumIndex, curve: [F64]) -> F64 {
+fn predicted(heading: Heading, index: SumIndex, curve: [F64?]) -> F64 {
   require curve.size == heading.readings
   claim identical(result, curve_total(heading.label, index, curve))
 
   var total = 0.0
-  for time, value in curve {
+  for time, slot in curve {
+    value = slot else continue
     total += value * F64(1 - 2 * Int(pattern.subtracts(heading.label, index, u16(time))))
   }
 
@@ -109,16 +114,17 @@ fn margin(checks: Size) -> F64 {
 }
 
 // The total of the squared differences between some sums and the curve's.
-spec fn squared_misses(label: Label, sums: [Sum], curve: [F64]) -> F64 {
+spec fn squared_misses(label: Label, sums: [Sum], curve: [F64?]) -> F64 {
   last = sums.last() else return 0.0
   miss = F64(last.value) - curve_total(label, last.index, curve)
   squared_misses(label, sums[..sums.size - 1], curve) + miss.powi(2)
 }
 
 // The curve's values, added up with one sum's signs.
-spec fn curve_total(label: Label, sum: SumIndex, curve: [F64]) -> F64 {
+spec fn curve_total(label: Label, sum: SumIndex, curve: [F64?]) -> F64 {
   time = curve.size - 1
   if not (0 <= time < max_readings) { return 0.0 }
   sign = if pattern.subtracts(label, sum, u16(time)) { -1 } else { 1 }
-  curve_total(label, sum, curve[..time]) + curve[time] * F64(sign)
+  before = curve_total(label, sum, curve[..time])
+  if curve[time] is some(value) { before + value * F64(sign) } else { before }
 }

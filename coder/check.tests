@@ -1,4 +1,5 @@
 import ./encoder { Encoder }
+import ./helpers { gaps_of }
 import ./packet { Step }
 
 const day = Heading { label: Label { sensor: 7, day: 100 }, readings: 16, step: 1, sum_count: 256 }
@@ -8,14 +9,14 @@ fn zeros(count: Size) -> List<Sum> {
   List.filled_by(count, i => Sum { index: 4 * i + 3, value: 0 })
 }
 
-fn flat(value: F64) -> List<F64> { List.filled(day.readings, value) }
+fn flat(value: F64) -> List<F64?> { List.filled(day.readings, some(value)) }
 
 test "the true readings have no mismatch" {
   readings = List.filled_by(day.readings, time => i16(time * time - 50))
   var encoder = Encoder<256>.new(day.label, 1)
   encoder.add(readings)
   sums = zeros(64).map(sum => Sum { ..sum, value: encoder.sums[sum.index] })
-  check = measure(day, sums, readings.map(reading => F64(reading)))
+  check = measure(day, sums, readings.map(reading => some(F64(reading))))
   expect check.mismatch == 0.0 and check.doubt(0.2) is none
 }
 
@@ -26,6 +27,16 @@ test "the mismatch is the root-mean-square error" {
   check = measure(day, zeros(24), curve)
   expect check.mismatch == 10.0
   expect check.doubt(15.0) == :over_tolerance and check.doubt(16.0) is none
+}
+
+test "a gap waters down neither the mismatch nor its bound" {
+  var curve = flat(0.0)
+  curve[5] = 40.0
+  whole = Heading { ..day, step: 100 }
+  length = each(1, 60_000)
+  broken = Heading { ..whole, readings: day.readings + length, gaps: gaps_of([(3, length)]) }
+  check = measure(broken, zeros(24), curve[..3] + List<F64?>.filled(length, none) + curve[3..])
+  expect check.mismatch == 10.0 and check == measure(whole, zeros(24), curve)
 }
 
 test "even a perfect curve is doubted if too few sums check it" {
@@ -47,7 +58,7 @@ test "the bound covers an error that rounding hides completely" {
   heading = Heading { ..day, step, readings: size }
   error = F64(step / 2) / F64(size).sqrt()
   count = each(8, 64)
-  check = measure(heading, zeros(count), List.filled(size, 0.0))
+  check = measure(heading, zeros(count), List.filled(size, some(0.0)))
   expect check.mismatch == 0.0
 
   // The margin for chance comes on top, and nothing else does.
@@ -62,7 +73,7 @@ test "rounding never gives a lower bound than exact sums would" (
 ) {
   var encoder = Encoder<32>.new(label, step)
   encoder.add(samples.map(sample => sample.0))
-  curve = samples.map(sample => F64(sample.1))
+  curve = samples.map(sample => some(F64(sample.1)))
   heading = Heading { label, readings: 3, step, sum_count: 32 }
   exact = zeros(8).map(sum => Sum { ..sum, value: encoder.sums[sum.index] })
   rounded = exact.map(sum => Sum { ..sum, value: packet.round(i32(sum.value), step) * step })
@@ -89,7 +100,7 @@ test "the margin always widens the bound, and less with more sums" {
 test "an error just over the tolerance passes about one time in 100 at most" {
   // Ten checks are the worst for two spikes, and 17 for three.
   (spikes, checks) = each((2, 8), (2, 10), (3, 17), (16, 8), (16, 24))
-  curve = List.filled_by(day.readings, time => if time < spikes { 1000.0 } else { 0.0 })
+  curve = List.filled_by(day.readings, time => some(if time < spikes { 1000.0 } else { 0.0 }))
   error = 1000.0 * (F64(spikes) / F64(day.readings)).sqrt()
   var passes = 0
   for sensor in 0..3000 {

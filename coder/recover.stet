@@ -3,14 +3,20 @@
 import ../fit/search
 import ../fit/shapes { Term }
 import ./check { Check, Doubt, Tolerance }
+import ./gaps { Gap }
 import ./inbox { Inbox, Sum, arrived }
 import ./packet { Heading }
+import ./pattern { ReadingCount }
 
 pub data Curve {
-  // An estimate of each reading.
-  values: List<F64>,
-  // The level, waves and steps that add up to the values.
+  // An estimate of each of the day's readings, or none for one that was missed.
+  values: List<F64?>,
+  // The level, waves and steps that add up to the values. They say nothing about a missed time.
   terms: List<Term>,
+  // The runs of missed readings, in order.
+  gaps: List<Gap>,
+  // How many readings weren't missed.
+  taken: ReadingCount,
   check: Check,
 }
 
@@ -35,7 +41,7 @@ pub fn recover(inbox: Inbox, tolerance: Tolerance) -> Recovery fails NothingToFi
   claim succeeds == (inbox.heading is some(day) and not fit(day, inbox.fitting_sums()).is_empty())
   claim if succeeds and inbox.heading is some(day) {
     identical(result.curve().terms, fit(day, inbox.fitting_sums()))
-      and identical(result.curve().values, draw(result.curve().terms, day.readings))
+      and identical(result.curve().values, draw(result.curve().terms, day))
   }
 
   // The check is of the very values that are returned, and it alone decides the verdict.
@@ -54,8 +60,15 @@ pub fn recover(inbox: Inbox, tolerance: Tolerance) -> Recovery fails NothingToFi
   terms = fit(heading, inbox.fitting_sums())
   if terms.is_empty() { fail NothingToFit {} }
 
-  values = draw(terms, heading.readings)
-  curve = Curve { values, terms, check: check.measure(heading, inbox.check_sums(), values) }
+  values = draw(terms, heading)
+  curve = Curve {
+    values,
+    terms,
+    gaps: heading.gaps.list(),
+    taken: heading.taken(),
+    check: check.measure(heading, inbox.check_sums(), values),
+  }
+
   if curve.check.doubt(tolerance) is some(doubt) {
     :unreliable(curve, doubt)
   } else {
@@ -69,14 +82,17 @@ fn fit(heading: Heading, sums: [Sum]) -> List<Term> {
   search.fit(heading, sums.map(sum => sum.index), sums.map(sum => F64(sum.value)))
 }
 
-fn draw(terms: [Term], readings: Size) -> List<F64> {
-  claim result.size == readings
-  claim every time, value in result { identical(value, total_at(terms, time, readings)) }
+fn draw(terms: [Term], day: Heading) -> List<F64?> {
+  claim result.size == day.readings
+  claim every time, slot in result { (slot is none) == day.gaps.has(time) }
+  claim every time, slot in result {
+    if slot is some(value) { identical(value, total_at(terms, time, day.readings)) }
+  }
 
-  List.filled_by(
-    readings,
-    time => terms.sum(term => term.amount * term.shape.value(time, readings)),
-  )
+  List.filled_by(day.readings, time => {
+    if day.gaps.has(time) { return none }
+    some(terms.sum(term => term.amount * term.shape.value(time, day.readings)))
+  })
 }
 
 // What the terms add up to at one reading.

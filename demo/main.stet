@@ -55,7 +55,7 @@ fn run_receiver(label: Label, packets: [List<u8>], truth: [i16]) {
 
 fn report(verdict: Str, curve: Curve, truth: [i16]) {
   actual = truth.map(reading => F64(reading))
-  Console.print("  actual     {sparkline(actual, actual)}")
+  Console.print("  actual     {sparkline(actual.map(value => some(value)), actual)}")
   Console.print("  recovered  {sparkline(curve.values, actual)}")
   if curve.check.mismatch is some(mismatch) {
     error = vines.true_error(curve.values, truth)
@@ -65,13 +65,16 @@ fn report(verdict: Str, curve: Curve, truth: [i16]) {
   Console.print("  verdict    {verdict}")
 }
 
-// Draws every twentieth value, to the scale of another series.
-fn sparkline(values: [F64], scale: [F64]) -> Text {
+// Draws every twentieth value, to the scale of another series. A missed one is left blank.
+fn sparkline(values: [F64?], scale: [F64]) -> Text {
   bars = ["▁", "▂", "▃", "▄", "▅", "▆", "▇", "█"]
   var low = F64.infinity(), high = -F64.infinity(), line = ""
   for value in scale { (low, high) = (min(low, value), max(high, value)) }
   for time in 0..values.size by 20 {
-    line.add(bars[(8.0 * (values[time] - low) / (high - low)).to_int_clamped(0, 7)])
+    line.add(match values[time] {
+      some(value) => bars[(8.0 * (value - low) / (high - low)).to_int_clamped(0, 7)]
+      none => " "
+    })
   }
 
   line

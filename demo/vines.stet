@@ -40,11 +40,15 @@ pub fn day(kind: Kind, readings: Size, edit rng: Rng) -> List<i16> {
   })
 }
 
-// The root-mean-square difference, which a real receiver could never work out.
-pub fn true_error(curve: [F64], readings: [i16]) -> F64 {
+// The root-mean-square difference where the curve has values, which a real receiver could never
+// work out.
+pub fn true_error(curve: [F64?], readings: [i16]) -> F64 {
   require curve.size == readings.size
 
   var squares = 0.0
-  for time, value in curve { squares += (value - F64(readings[time])).powi(2) }
-  (squares / F64(curve.size)).sqrt()
+  for time, slot in curve {
+    if slot is some(value) { squares += (value - F64(readings[time])).powi(2) }
+  }
+
+  (squares / F64(curve.count(slot => slot is not none))).sqrt()
 }

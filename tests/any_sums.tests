@@ -3,6 +3,7 @@
 import math { dot }
 import random
 import sumcoder { Curve, Encoder, Heading, Inbox, Label, NothingToFit, Packet, Step, recover }
+import ../coder/helpers { gaps_within }
 import ../coder/pattern
 
 const vine = Label { sensor: 7, day: 100 }
@@ -19,11 +20,20 @@ fn sound_curve(heading: Heading, codes: Map<u8, i32>) -> Curve? {
   }
 
   expect 2 * curve.terms.size <= codes.count((index, _) => index % 4 != 3)
-  expect curve.values.all(value => value.is_finite())
+  for time, slot in curve.values {
+    expect if slot is some(value) {
+      value.is_finite() and not heading.gaps.has(time)
+    } else {
+      heading.gaps.has(time)
+    }
+  }
+
+  expect curve.gaps == heading.gaps.list()
+  expect curve.taken == curve.values.count(slot => slot is not none)
   for term in curve.terms {
     expect match term.shape {
       :level => true
-      :step(start) => 0 < start < heading.readings
+      :step(start) => 0 < start < heading.readings and not heading.gaps.has(start)
       :cosine(half_cycles) | :sine(half_cycles) => 1 <= half_cycles <= min(2 * 24, heading.readings)
     }
   }
@@ -31,7 +41,7 @@ fn sound_curve(heading: Heading, codes: Map<u8, i32>) -> Curve? {
   // A flat line is always on offer, so no curve should explain its sums less well than one does.
   fitting = codes.keys().filter(index => index % 4 != 3)
   sums = fitting.map(index => F64(Int(codes[index]) * heading.step))
-  flat = sums_of(heading.label, fitting, List.filled(heading.readings, 1.0))
+  flat = sums_of(heading.label, fitting, curve.values.map(slot => slot.map(_ => 1.0)))
   level = dot(flat, sums) / dot(flat, flat)
   expect distance(sums, sums_of(heading.label, fitting, curve.values))
     <= distance(sums, flat.map(sum => level * sum)) + 1e-9 * dot(sums, sums).sqrt()
@@ -39,10 +49,11 @@ fn sound_curve(heading: Heading, codes: Map<u8, i32>) -> Curve? {
   curve
 }
 
-fn sums_of(label: Label, indexes: [u8], values: [F64]) -> List<F64> {
+fn sums_of(label: Label, indexes: [u8], values: [F64?]) -> List<F64> {
   indexes.map(index => {
     var total = 0.0
-    for time, value in values {
+    for time, slot in values {
+      value = slot else continue
       total += if pattern.subtracts(label, index, u16(time)) { -value } else { value }
     }
 
@@ -61,6 +72,18 @@ test "any sums give a sound curve or none" (
   codes: Map<u8, i32>,
 ) {
   _ = sound_curve(Heading { label, readings: 1 + Int(size), step, sum_count: 256 }, codes)
+}
+
+test "any sums of a day with gaps give a sound curve or none" (
+  label: Label,
+  size: u8,
+  step: Step,
+  codes: Map<u8, i32>,
+  pairs: List<(u8, u8)>,
+) {
+  readings = 1 + Int(size)
+  gaps = gaps_within(readings, pairs)
+  _ = sound_curve(Heading { label, readings, step, sum_count: 256, gaps }, codes)
 }
 
 test "a few sums of noise aren't explained by as many terms" {

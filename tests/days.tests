@@ -107,7 +107,7 @@ test "a curve isn't limited to the range of a reading" {
   reading = i16(each(-32_768, 32_767))
   encoder.add([reading])
   encoder.send(edit frame, bytes => inbox.accept(sumcoder.parse(bytes)))
-  [value] = curve_of(recover(inbox, 15.0)).values else panic("there's one reading")
+  [some(value)] = curve_of(recover(inbox, 15.0)).values else panic("there's one reading")
   expect value.is_near(40_000.0 * F64(reading.sign()), 1e-9)
 }
 
@@ -156,7 +156,9 @@ test "an orchard's days come back, and the mismatch is near the true error" {
 test "short pulses come back with their edges in place" {
   readings = made_up(:humidity, each(0..6))
   :reliable(curve) = recover(inbox_of(packets_of(vine, readings)), 15.0) else panic("unreliable")
-  for time, value in curve.values { expect (value - F64(readings[time])).abs() < 20.0 }
+  for time, slot in curve.values {
+    expect slot is some(value) and (value - F64(readings[time])).abs() < 20.0
+  }
 }
 
 // With these sensors' patterns, rounding error wrecks one of the mixes that the search tries.
@@ -274,5 +276,6 @@ test "any readings and any losses give a finite curve or none" (
     return
   })
 
-  expect curve.values.size == 1 + later.size and curve.values.all(value => value.is_finite())
+  expect curve.values.size == 1 + later.size
+    and curve.values.all(slot => slot is some(value) and value.is_finite())
 }

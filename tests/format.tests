@@ -65,6 +65,8 @@ test "fixed packets give back their day" {
   // These are reference.py's least-squares fit to the rounded sums.
   expect terms.map(term => term.amount.to_fixed(4)) == ["250.5754", "400.5077", "1999.6202"]
   expect curve.check.mismatch is some(mismatch) and mismatch.to_fixed(4) == "0.5310"
-  expect curve.values.size == short_day.size
-  for time, value in curve.values { expect (value - F64(short_day[time])).abs() < 1.0 }
+  expect curve.values.size == short_day.size and curve.taken == 24 and curve.gaps.is_empty()
+  for time, slot in curve.values {
+    expect slot is some(value) and (value - F64(short_day[time])).abs() < 1.0
+  }
 }

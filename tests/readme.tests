@@ -17,7 +17,7 @@ test "the example's day takes about 250 bytes, and comes back without its first 
   var inbox = Inbox.new(label)
   for bytes in radio[1..] { inbox.accept(sumcoder.parse(bytes)) }
   :reliable(curve) = sumcoder.recover(inbox, 10.0) else panic("unreliable")
-  expect curve.values[720].to_fixed(0) == "2070"
+  expect curve.values[720]?.to_fixed(0) == "2070"
 }
 
 test "an encoder of 96 sums takes about 400 bytes" {
@@ -39,8 +39,8 @@ test "an inbox for each heading keeps both an early sending and the whole day" {
 
   last_values = inboxes.values().map(inbox => {
     :reliable(curve) = sumcoder.recover(inbox, 1.0) else panic("unreliable")
-    (curve.values.size, curve.values[curve.values.size - 1].round())
+    (curve.values.size, curve.values[curve.values.size - 1]?.round())
   })
 
-  expect last_values == [(720, 2000.0), (1440, 2250.0)]
+  expect last_values == [(720, some(2000.0)), (1440, some(2250.0))]
 }
