@@ -1,7 +1,7 @@
 # sumcoder
 Compressed sensing for sensors that can't hold a day's readings. The sensor adds or subtracts each reading into a few running sums, by a seeded pattern, and at the day's end rounds and sends them. The receiver searches for a small mix of waves and steps that explains three quarters of those sums, and checks it against the rest.
 
-With 96 sums, a day of 1,440 readings (2,880 bytes) takes about 400 bytes of the sensor's memory and 250 on the air.
+With 96 sums, a day of 1,440 readings (2,880 bytes) takes about 440 bytes of the sensor's memory and 250 on the air.
 
 ## Using it
 Add the package with `stet add PATH/TO/THIS/FOLDER orchard/sumcoder`.
@@ -92,7 +92,7 @@ The others are about the calls of `recover` that return, and about its floating-
 - That the search finds a good curve from the sums that it's given, at the rates above, and never one that explains them worse than a flat line does. Its arithmetic is compared with plain versions.
 - That the shapes have the right values, and that no wave is faster than 24 cycles a day.
 - That the format is the one that sensors already send. tests/format.tests takes fixed readings to fixed bytes, and those bytes to a curve. The values come from a second implementation in Python, and not from a real sensor.
-- That an encoder of 96 sums takes about 400 bytes.
+- That an encoder of 96 sums takes about 440 bytes.
 - That codes are no wider than they need be, and that sending stops when `transmit` fails.
 - That another sensor or day has unrelated signs.
 

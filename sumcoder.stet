@@ -22,8 +22,11 @@ pub type Step = packet.Step
 pub type Encoder<n> = encoder.Encoder<n>
 pub type ReadingCount = pattern.ReadingCount
 pub type DayFull = encoder.DayFull
+pub type TooManyGaps = gaps.TooManyGaps
 pub type EmptyDay = encoder.EmptyDay
+pub type FrameTooSmall = encoder.FrameTooSmall
 
+// This is enough for a day with no gap. Each gap takes 4 bytes more.
 pub const min_frame_size: Size = packet.min_frame_size
 
 // On the receiver.

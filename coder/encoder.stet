@@ -1,11 +1,12 @@
 // The sensor's side, which folds each reading into a few running sums and then forgets it.
 
-import ./packet { Heading, Step, min_frame_size }
+import ./gaps as day_gaps { Gap, Gaps, TooManyGaps, no_gaps }
+import ./packet { Heading, Step, frame_size_for, min_frame_size }
 import ./pattern { Label, ReadingCount, block_size, max_readings, max_sums }
 
 must not panic
 
-// The batch would have taken the day past the most readings that a sum can hold.
+// The batch or marking would have taken the day past the most readings that a sum can hold.
 pub data DayFull { room: ReadingCount }
 
 DayFull is Shown {
@@ -14,31 +15,41 @@ DayFull is Shown {
   }
 }
 
-// There's nothing to send before the first reading.
+// There's nothing to send before the first reading is taken.
 pub data EmptyDay {}
 
 EmptyDay is Shown {
   fn text(self) -> Text { "the day has no readings" }
 }
 
+// Each packet lists the day's gaps, and the frame has no room for them and a sum.
+pub data FrameTooSmall { needed: Size }
+
+FrameTooSmall is Shown {
+  fn text(self) -> Text { "the day's gaps need a frame of {@needed} bytes" }
+}
+
 // One sensor's day, as n running sums. It's stored inline, and never uses the heap.
 pub type Encoder<n> {
   pub readonly label: Label,
   pub readonly step: Step,
+  // This includes those that were missed, so it's also the time of the next.
   pub readonly readings: ReadingCount,
+  pub readonly gaps: Gaps,
   pub readonly sums: [i32; n],
 } where block_size <= n <= max_sums and n % block_size == 0
   claim every sum in @sums { -32_768 * @readings <= sum <= 32_768 * @readings }
+  claim @gaps.end() <= @readings
 
 // Starts a day. The number of sums has to be a multiple of 32, from 32 to 256. They're kept
 // exactly, and rounded to a multiple of the step only when they're sent.
 pub fn Encoder.new<n>(label: Label, step: Step) -> Encoder<n> {
   require block_size <= n <= max_sums, n % block_size == 0
   claim never allocates
-  claim result.label == label and result.step == step
+  claim result.label == label and result.step == step and result.gaps.count == 0
   claim result.readings == 0 and every sum in result.sums { sum == 0 }
 
-  Encoder { label, step, readings: 0, sums: [i32(0); n] }
+  Encoder { label, step, readings: 0, gaps: no_gaps, sums: [i32(0); n] }
 }
 
 // Takes the day's next readings, which have to be evenly spaced in time.
@@ -46,7 +57,7 @@ pub fn Encoder.add<n>(edit self, batch: [i16]) fails DayFull {
   claim never allocates
   claim fails == (old @readings + batch.size > max_readings)
   claim if fails { identical(self, old self) } else { @readings == old @readings + batch.size }
-  claim @label == old @label and @step == old @step
+  claim @label == old @label and @step == old @step and @gaps == old @gaps
   claim if succeeds {
     every i in 0..n {
       @sums[i] == (old @sums)[i] + signed_total(@label, i, old @readings, batch)
@@ -59,14 +70,28 @@ pub fn Encoder.add<n>(edit self, batch: [i16]) fails DayFull {
   @readings += batch.size
 }
 
+// Marks the day's next readings as missed. They keep their places, and add nothing to any sum.
+pub fn Encoder.miss<n>(edit self, count: Size) fails DayFull | TooManyGaps {
+  claim never allocates
+
+  room = max_readings - @readings
+  if count > room { fail DayFull { room } }
+  if count == 0 { return }
+  @gaps.add(Gap { start: u16(@readings), length: u16(count) })
+  @readings += count
+}
+
 // Passes each of the day's packets to transmit, and stops if that fails. Each is built in the
 // frame, whose size is the most that the radio can carry. Sending changes nothing, so it can be
 // repeated.
-pub fn Encoder.send<n, E>(self, edit frame: [u8], transmit: fn([u8]) fails E) fails EmptyDay | E {
+pub fn Encoder.send<n, E>(self, edit frame: [u8], transmit: fn([u8]) fails E)
+    fails EmptyDay | FrameTooSmall | E {
   require frame.size >= min_frame_size
 
-  if @readings == 0 { fail EmptyDay {} }
-  heading = Heading { label: @label, readings: @readings, step: @step, sum_count: n }
+  if @gaps.missed() == @readings { fail EmptyDay {} }
+  needed = frame_size_for(@gaps.count)
+  if frame.size < needed { fail FrameTooSmall { needed } }
+  heading = Heading { label: @label, readings: @readings, step: @step, sum_count: n, gaps: @gaps }
   packet.write_all(heading, @sums, edit frame, transmit)
 }
 

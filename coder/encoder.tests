@@ -84,3 +84,80 @@ test "sending stops when the radio fails" {
 
   expect tries == 2
 }
+
+type Call = add(List<i16>) | miss(u8)
+
+test "any batching of readings and markings gives the plain version's day" (
+  label: Label,
+  calls: List<Call>,
+) {
+  var encoder = Encoder<32>.new(label, 1), day = List<i16?>()
+  for call in calls {
+    match call {
+      :add(batch) => {
+        encoder.add(batch)
+        day.extend(batch.map(reading => some(reading)))
+      }
+      :miss(count) => {
+        longer = day + List<i16?>.filled(count, none)
+        if longer.chunks_by(slot => slot is none).count(run => run[0] is none) > 6 {
+          expect encoder.miss(count) fails TooManyGaps {}
+        } else {
+          encoder.miss(count)
+          day = longer
+        }
+      }
+    }
+  }
+
+  // A zero adds nothing to a sum, so it can stand in for a missed reading there.
+  expect encoder.readings == day.size
+  expect encoder.sums.map(sum => Int(sum)) == plain_sums(label, 32, day.map(slot => slot else 0))
+  for time, slot in day { expect encoder.gaps.has(time) == (slot is none) }
+
+  var singly = Encoder<32>.new(label, 1)
+  for slot in day {
+    if slot is some(reading) { singly.add([reading]) } else { singly.miss(1) }
+  }
+
+  expect singly == encoder
+}
+
+// A day that takes a reading before and after each gap.
+fn day_with_gaps(count: Size) -> Encoder<32> {
+  var encoder = Encoder<32>.new(vine, 1)
+  encoder.add([500])
+  for _ in 0..count {
+    encoder.miss(1)
+    encoder.add([500])
+  }
+
+  encoder
+}
+
+test "a marking that both refusals apply to finds the day full" {
+  var encoder = day_with_gaps(6)
+  before = copy encoder
+  expect encoder.miss(65_522) fails TooManyGaps {}
+  expect encoder.miss(each(65_523, 65_536, 1 << 40)) fails DayFull { room: 65_522 }
+  expect encoder.miss(0) succeeds
+  expect encoder == before
+}
+
+test "a frame that's too small for the gaps sends nothing" {
+  (count, size) = (each(0..=6), each(20..=51))
+  encoder = day_with_gaps(count)
+  var frame = List.filled(size, u8(0)), sums = 0
+  encoder.send(edit frame, bytes => sums += packet.parse(bytes).codes.size) catch FrameTooSmall(e) {
+    expect sums == 0 and size < e.needed and e.needed == 20 + 4 * count
+    return
+  }
+
+  expect sums == 32 and size >= 20 + 4 * count
+}
+
+test "a day with no reading taken is empty, whatever the frame" {
+  var encoder = Encoder<32>.new(vine, 1), frame = List.filled(each(20, 51), u8(0))
+  encoder.miss(each(0, 1, 65_535))
+  expect encoder.send(edit frame, _ => panic("nothing goes out")) fails EmptyDay {}
+}

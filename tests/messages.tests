@@ -1,8 +1,12 @@
-import sumcoder { BadPacket, DayFull, Doubt, EmptyDay, Label, Misfit, NothingToFit }
+import sumcoder {
+  BadPacket, DayFull, Doubt, EmptyDay, FrameTooSmall, Label, Misfit, NothingToFit, TooManyGaps,
+}
 
 test "each refusal explains itself" {
   expect "{DayFull { room: 2 }}" == "a day holds 65535 readings, and has room for 2 more"
   expect "{EmptyDay {}}" == "the day has no readings"
+  expect "{TooManyGaps {}}" == "a day can have at most 6 gaps"
+  expect "{FrameTooSmall { needed: 28 }}" == "the day's gaps need a frame of 28 bytes"
   expect "{BadPacket.too_short}" == "the packet is too short to hold a sum"
   expect "{BadPacket.malformed}" == "the packet's header is impossible, or doesn't match its size"
   expect "{Misfit.other_heading}"

@@ -20,10 +20,10 @@ test "the example's day takes about 250 bytes, and comes back without its first 
   expect curve.values[720]?.to_fixed(0) == "2070"
 }
 
-test "an encoder of 96 sums takes about 400 bytes" {
-  // The estimate rounds up, so it's taken of ten at once.
-  encoders = [Encoder<96>.new(Label { sensor: 7, day: 100 }, 32); 10]
-  expect memory_size(encoders) is some(size) and size <= 10 * 450
+test "an encoder of 96 sums takes about 440 bytes" {
+  // The estimate rounds up, so it's taken of a thousand at once.
+  encoders = [Encoder<96>.new(Label { sensor: 7, day: 100 }, 32); 1000]
+  expect memory_size(encoders) is some(size) and size <= 1000 * 450
 }
 
 test "an inbox for each heading keeps both an early sending and the whole day" {
