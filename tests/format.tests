@@ -20,6 +20,13 @@ const short_day_packets: List<Text> = [
   "b7042c0118000a00023f3f0d67041e98607e",
 ]
 
+// The short day's readings, with 2 missed before them, 300 after the first ten and 1 at the end.
+const broken_day_packets: List<Text> = [
+  "b7042c0147010a0031000d0d000002000c002c0146010100c2feadef724972c9ab3f3546f229dc6654ec4b0e049236283aeb92",
+  "b7042c0147010a00310e1b0d000002000c002c0146010100f89a35539a872f1e9c83eb471a87033790926f917c193a58db0cf4",
+  "b7042c0147010a00311c1f0d000002000c002c01460101003aa0778700bf0006e681ef",
+]
+
 const longest_day_packets: List<Text> = [
   "feff409cffffffff08002209244478d85c248b80f71fe862d5ee1f8cce183f964f184d9f75a5d5678a7c20b03d907c041e7ea0068cfc1fde",
   "feff409cffffffff08234509f59d3f98900250e900752e1ca1f255be88f0fb651b180edc4a5c0ec4f59f67f49fb7023026785f0769b15584",
@@ -43,9 +50,31 @@ test "fixed readings give fixed packets" {
   expect sent(encoder, 51) == short_day_packets
 }
 
+test "a marking of none between batches changes no byte" {
+  var encoder = Encoder<64>.new(vine, 10)
+  encoder.miss(0)
+  for batch in short_day.chunks(each(1, 7, 24)) {
+    encoder.add(batch)
+    encoder.miss(0)
+  }
+
+  expect sent(encoder, 51) == short_day_packets
+}
+
+test "fixed readings and gaps give fixed packets" {
+  var encoder = Encoder<32>.new(vine, 10)
+  encoder.miss(2)
+  encoder.add(short_day[..10])
+  encoder.miss(300)
+  encoder.add(short_day[10..])
+  encoder.miss(1)
+  expect sent(encoder, 51) == broken_day_packets
+}
+
 test "the most readings, sums and step give fixed packets" {
   var encoder = Encoder<256>.new(Label { sensor: 65_534, day: 40_000 }, 65_535)
   encoder.add(List.filled_by(65_535, time => i16(time * 40_503 % 65_536 - 32_768)))
+  if each(false, true) { encoder.miss(0) }
   expect sent(encoder, 56) == longest_day_packets
 }
 

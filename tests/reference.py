@@ -4,6 +4,7 @@ It follows the descriptions at the top of coder/pattern.stet and coder/packet.st
 code with the package. Those values are what sensors in the field send, so they never change.
 """
 
+import itertools
 import math
 import struct
 import zlib
@@ -21,6 +22,7 @@ def signed_total(sensor, day, index, readings):
     return sum(
         -reading if signs(sensor, day, index // 32, time) >> index % 32 & 1 else reading
         for time, reading in enumerate(readings)
+        if reading is not None
     )
 
 
@@ -30,14 +32,25 @@ def code(sensor, day, index, step, readings):
     return -steps if total < 0 else steps
 
 
+def gaps(readings):
+    """Yields the first time and the length of each run of missed readings, which are None."""
+    for is_missed, run in itertools.groupby(range(len(readings)), lambda time: readings[time] is None):
+        if is_missed:
+            times = list(run)
+            yield times[0], len(times)
+
+
 def packets(sensor, day, sum_count, step, frame_size, readings):
     codes = [code(sensor, day, index, step, readings) for index in range(sum_count)]
     width = next(w for w in range(1, 33) if all(-(2**w) <= 2 * c < 2**w for c in codes))
-    per_packet = (frame_size - 16) * 8 // width
+    listed = [struct.pack("<2H", *gap) for gap in gaps(readings)]
+    counts = sum_count // 32 | len(listed) << 4
+    per_packet = (frame_size - 16 - 4 * len(listed)) * 8 // width
     for first in range(0, sum_count, per_packet):
         run = codes[first : first + per_packet]
         last = first + len(run) - 1
-        body = struct.pack("<4H4B", sensor, day, len(readings), step, sum_count // 32, first, last, width)
+        body = struct.pack("<4H4B", sensor, day, len(readings), step, counts, first, last, width)
+        body += b"".join(listed)
         bits = sum(c % 2**width << i * width for i, c in enumerate(run))
         body += bits.to_bytes((len(run) * width + 7) // 8, "little")
         yield (body + struct.pack("<I", zlib.crc32(b"sumcoder 1" + body))).hex()
@@ -75,6 +88,9 @@ fitting = [i for i in range(64) if i % 4 != 3]
 for k in [0, 1, 2] * 1000:
     amounts[k] += sum(rows[i][k] * left(i) for i in fitting) / sum(rows[i][k] ** 2 for i in fitting)
 print("amounts", amounts, "mismatch", math.sqrt(sum(left(i) ** 2 for i in range(3, 64, 4)) / 16 / 24))
+
+broken_day = [None] * 2 + short_day[:10] + [None] * 300 + short_day[10:] + [None]
+print("broken day", *packets(1207, 300, 32, 10, 51, broken_day), sep="\n")
 
 longest_day = [time * 40503 % 65536 - 32768 for time in range(65535)]
 print("longest day", *packets(65534, 40000, 256, 65535, 56, longest_day), sep="\n")
