@@ -42,6 +42,8 @@ type Problem {
   rounding: F64,
   // The error of a level alone.
   spread: F64,
+  // The ids after the level's, as ranges in which prices never fall from one id to the next.
+  ranges: List<(Size, Size)>,
 }
 
 data Answer { cost: F64, terms: List<Term> }
@@ -62,7 +64,8 @@ pub fn fit(heading: Heading, indexes: [SumIndex], values: [F64]) -> List<Term> {
   mix.add(catalog, 0)
 
   rounding = F64(heading.step).powi(2) / 12.0
-  problem = Problem { catalog, sum_count: values.size, rounding, spread: mix.error() }
+  ranges = price_ranges(catalog)
+  problem = Problem { catalog, sum_count: values.size, rounding, spread: mix.error(), ranges }
   var best = problem.answer(mix)
   var gains = List.filled(problem.catalog.size(), 0.0)
   for waves in head_starts {
@@ -196,10 +199,9 @@ fn Problem.best_offer(self, mix: Mix, leaving: Size?, edit gains: [F64]) -> Offe
     prices -= @price(mix.id(place))
   }
 
-  // Prices never fall from one id to the next among the steps or among the waves, so a shape can
-  // only win by gaining more than those before it.
+  // A shape can only win by gaining more than those before it in its range, which cost no more.
   var best: Offer? = none
-  for (from, to) in [(1, @catalog.first_wave()), (@catalog.first_wave(), @catalog.size())] {
+  for (from, to) in @ranges {
     var record = 0.0
     for id in from..to {
       if gains[id] <= record { continue }
@@ -235,11 +237,28 @@ fn Problem.prices_of(self, mix: Mix) -> F64 {
   total
 }
 
-// A step is equally likely at any reading, and a slow wave is likelier than a fast one.
+// A step is equally likely at any time, and a slow wave is likelier than a fast one. A step just
+// after a gap stands for one at any time in it, or else a wave would win across a long gap.
 fn Problem.price(self, id: Size) -> F64 {
   match @catalog.shape(id) {
     :level => 0.0
-    :step(_) => F64(@catalog.first_wave()).ln()
+    :step(_) => {
+      missed = @catalog.missed_before(id)
+      (F64(@catalog.first_wave() + missed) / F64(1 + missed)).ln()
+    }
     :cosine(half_cycles) | :sine(half_cycles) => 1.0 + 1.5 * F64(half_cycles).ln()
   }
+}
+
+// Prices fall only at a step that follows a gap, and at the first wave.
+fn price_ranges(catalog: Catalog) -> List<(Size, Size)> {
+  var ranges = List<(Size, Size)>(), from = 1
+  for id in 1..catalog.first_wave() {
+    if catalog.missed_before(id) > 0 {
+      ranges.push((from, id))
+      from = id
+    }
+  }
+
+  ranges + [(from, catalog.first_wave()), (catalog.first_wave(), catalog.size())]
 }

@@ -85,6 +85,13 @@ internal fn Catalog.shape(self, id: Size) -> Shape {
   if wave % 2 == 0 { :cosine(1 + wave / 2) } else { :sine(1 + wave / 2) }
 }
 
+// Returns how many readings were missed just before a step's first one.
+internal fn Catalog.missed_before(self, id: Size) -> Size {
+  require 1 <= id < @first_wave()
+
+  @signs.times[id] - @signs.times[id - 1] - 1
+}
+
 internal fn Catalog.sums(self, id: Size) -> List<F64> {
   if id < @first_wave() { @signs.sums_of_step(id) } else { @wave_sums[id - @first_wave()] }
 }

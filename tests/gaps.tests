@@ -73,6 +73,15 @@ test "a change of level across a gap is a step at the first reading after it" {
   expect step.shape == :step(720) and (step.amount - 250.0).abs() <= 1.0
 }
 
+// Half a cosine is nearly flat at both ends of these days, and so explains them about as well.
+test "a change of level across a long gap is a step too, and not a wave" {
+  (taken, missed) = each((20, 1400), (60, 1320), (100, 5000))
+  readings = List.filled(taken + missed, i16(2000)) + List.filled(taken, i16(2250))
+  gaps = [Gap { start: u16(taken), length: u16(missed) }]
+  :reliable(curve) = recover(inbox_of(sent(encoded(readings, gaps))), 10.0) else panic("unreliable")
+  expect curve.terms.map(term => term.shape) == [:level, :step(taken + missed)]
+}
+
 test "a wave with three gaps comes back whichever packet is lost" {
   readings = List.filled_by(1440, time => {
     value = 2000.0 + 400.0 * (tau * (F64(time) + 0.5) / 1440.0).sin()
