@@ -1,19 +1,23 @@
-// Sends five made-up vines' days over a radio that drops packets, and draws what comes back.
+// Sends six made-up vines' days over a radio that drops packets, and draws what comes back.
 
 import random
-import sumcoder { Curve, Encoder, Inbox, Label }
+import sumcoder { Curve, Encoder, Gap, Inbox, Label }
 import ./vines { Kind }
 
 const readings_a_day = 1440
 const rounding_step = 32
 const tolerance = 15.0
 
+// The last vine's probe is unplugged for spraying, from 10:00 until noon.
+const spraying = Gap { start: 600, length: 120 }
+
 fn main() {
   var rng = random.new(2)
-  for sensor, kind in Kind.all {
+  for sensor, kind in Kind.all[..] + [Kind.canopy] {
     label = Label { sensor: u16(sensor), day: 1 }
     readings = vines.day(kind, readings_a_day, edit rng)
-    packets = run_sensor(label, readings)
+    outage = if sensor == Kind.all.size { some(spraying) } else { none }
+    packets = run_sensor(label, readings, outage)
     Console.print("Vine {sensor}, {kind.title}")
     Console.print(
       "  sent       {packets.sum(bytes => bytes.size)} bytes in place of {2 * readings.size}"
@@ -24,9 +28,12 @@ fn main() {
 }
 
 // A real sensor would add each reading as it took it, and pass each packet to its radio.
-fn run_sensor(label: Label, readings: [i16]) -> List<List<u8>> {
+fn run_sensor(label: Label, readings: [i16], outage: Gap?) -> List<List<u8>> {
   var encoder = Encoder<96>.new(label, rounding_step)
-  for reading in readings { encoder.add([reading]) }
+  for time, reading in readings {
+    is_unplugged = outage is some(gap) and gap.start <= time < gap.end()
+    if is_unplugged { encoder.miss(1) } else { encoder.add([reading]) }
+  }
 
   var frame = [u8(0); 51], packets = List<List<u8>>()
   encoder.send(edit frame, bytes => packets.push(copy bytes))
@@ -57,6 +64,10 @@ fn report(verdict: Str, curve: Curve, truth: [i16]) {
   actual = truth.map(reading => F64(reading))
   Console.print("  actual     {sparkline(actual.map(value => some(value)), actual)}")
   Console.print("  recovered  {sparkline(curve.values, actual)}")
+  for gap in curve.gaps {
+    Console.print("  missed     {gap.length} readings from time {gap.start}")
+  }
+
   if curve.check.mismatch is some(mismatch) {
     error = vines.true_error(curve.values, truth)
     Console.print("  mismatch   {mismatch.to_fixed(1)} (the true error is {error.to_fixed(1)})")
