@@ -1,16 +1,29 @@
-// Runs the most readings and the most sums through the optimized code, with a packet lost.
+// Runs the most readings and the most sums through the optimized code, with a packet lost. Each
+// day is tried whole, and with the most gaps.
 
 import random
 import sumcoder { Encoder, Inbox, Label }
 import ../demo/vines { Kind }
 
+// Each is a first time and a length.
+const six_gaps = [(0, 500), (9000, 1), (9002, 3000), (20_000, 20_000), (50_000, 7), (65_000, 535)]
+
 fn main() -> u8 {
+  if all_come_back([]) and all_come_back(six_gaps) { 0 } else { 1 }
+}
+
+fn all_come_back(gaps: [(Int, Int)]) -> Bool {
   var rng = random.new(3)
   for sensor, kind in Kind.all {
     readings = vines.day(kind, 65_535, edit rng)
     label = Label { sensor: u16(sensor), day: 65_535 }
     var encoder = Encoder<256>.new(label, 64), inbox = Inbox.new(label)
-    for batch in readings.chunks(1000) { encoder.add(batch) }
+    for (start, length) in gaps {
+      encoder.add(readings[encoder.readings..start])
+      encoder.miss(length)
+    }
+
+    for batch in readings[encoder.readings..].chunks(1000) { encoder.add(batch) }
 
     var frame = [u8(0); 51], sent = 0
     encoder.send(edit frame, bytes => {
@@ -20,14 +33,15 @@ fn main() -> u8 {
 
     is_right = match sumcoder.recover(inbox, 15.0) {
       :reliable(curve) => vines.true_error(curve.values, readings) < 6.0
+        and curve.values.count(value => value is none) == gaps.sum(gap => gap.1)
       :unreliable(_, doubt) => kind is :loose_wire and doubt is :over_tolerance
     }
 
     if not is_right {
-      Log.line("the longest day of {kind.title} came back wrong")
-      return 1
+      Log.line("the longest day of {kind.title}, with {gaps.size} gaps, came back wrong")
+      return false
     }
   }
 
-  0
+  true
 }

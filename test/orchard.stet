@@ -3,7 +3,7 @@
 
 import cores
 import random { Rng }
-import sumcoder { Encoder, Inbox, Label, NothingToFit, Term }
+import sumcoder { Encoder, Gap, Inbox, Label, NothingToFit, Term }
 import ../demo/vines { Kind }
 
 data Outcome { is_reliable: Bool, error: F64, bound: F64? }
@@ -37,9 +37,29 @@ fn awkward_day(kind: Awkward, edit rng: Rng) -> List<i16> {
   })
 }
 
-fn outcome<n>(label: Label, day: [i16], step: sumcoder.Step, is_lost: fn() -> Bool) -> Outcome {
+// Returns up to six gaps of any lengths, which leave at least one reading.
+fn awkward_gaps(size: Size, edit rng: Rng) -> List<Gap> {
+  count = min(rng.between(1, 6), size / 2)
+  edges = rng.sample(List.filled_by(size + 1, time => u16(time)), 2 * count).sorted()
+  List
+    .filled_by(count, i => Gap { start: edges[2 * i], length: edges[2 * i + 1] - edges[2 * i] })
+    .filter(gap => gap.length < size)
+}
+
+fn outcome<n>(
+  label: Label,
+  day: [i16],
+  gaps: [Gap],
+  step: sumcoder.Step,
+  is_lost: fn() -> Bool,
+) -> Outcome {
   var encoder = Encoder<n>.new(label, step), inbox = Inbox.new(label), frame = [u8(0); 51]
-  encoder.add(day)
+  for gap in gaps {
+    encoder.add(day[encoder.readings..gap.start])
+    encoder.miss(gap.length)
+  }
+
+  encoder.add(day[encoder.readings..])
   encoder.send(edit frame, bytes => if not is_lost() { inbox.accept(sumcoder.parse(bytes)) })
 
   recovery = sumcoder.recover(inbox, 20.0)
@@ -56,7 +76,7 @@ fn count_reliable<n>(kind: Kind) -> Int {
   var rng = random.new(1), reliable = 0
   for sensor in 0..500 {
     day = vines.day(kind, 1440, edit rng)
-    found = outcome<n>(Label { sensor: u16(sensor), day: 1 }, day, 32, () => false)
+    found = outcome<n>(Label { sensor: u16(sensor), day: 1 }, day, [], 32, () => false)
     if not found.is_reliable { continue }
     if not (found.error <= 20.0) { fail Broken { rule: "a bad curve of {kind.title} passed" } }
     reliable += 1
@@ -75,6 +95,20 @@ fn check_rates(kind: Kind) {
   }
 }
 
+// A two-hour outage mustn't cost a day its curve.
+fn check_outages(kind: Kind) {
+  var rng = random.new(5)
+  for sensor in 0..200 {
+    day = vines.day(kind, 1440, edit rng)
+    outage = Gap { start: u16(rng.between(0, 1320)), length: 120 }
+    found = outcome<96>(Label { sensor: u16(sensor), day: 4 }, day, [outage], 32, () => false)
+    if found.is_reliable == (kind is :loose_wire)
+        or found.is_reliable and not (found.error <= 20.0) {
+      fail Broken { rule: "{kind.title} {sensor}, with an outage, has the wrong verdict" }
+    }
+  }
+}
+
 // The README allows 16 sums for each step, and 10 for each wave.
 fn check_allowance(has_steps: Bool) {
   var rng = random.new(4), reliable = 0
@@ -89,7 +123,7 @@ fn check_allowance(has_steps: Bool) {
       i16(value.round().to_int() else panic("it stays within a few thousand"))
     })
 
-    if outcome<96>(Label { sensor: u16(sensor), day: 3 }, day, 32, () => false).is_reliable {
+    if outcome<96>(Label { sensor: u16(sensor), day: 3 }, day, [], 32, () => false).is_reliable {
       reliable += 1
     }
   }
@@ -101,13 +135,17 @@ fn check_allowance(has_steps: Bool) {
   }
 }
 
-fn check_bounds(kind: Awkward) {
+fn check_bounds(kind: Awkward, has_gaps: Bool) {
   var rng = random.new(Int(kind)), checked = 0, exceeded = 0
   for sensor in 0..1000 {
     day = awkward_day(kind, edit rng)
     step = 1 + rng.below((1 << rng.between(1, 16)) - 1)
     label = Label { sensor: u16(sensor), day: 2 }
-    found = outcome<64>(label, day, step, () => rng.chance(0.2)) catch NothingToFit(_) { continue }
+    gaps = if has_gaps { awkward_gaps(day.size, edit rng) } else { [] }
+    found = outcome<64>(label, day, gaps, step, () => rng.chance(0.2)) catch NothingToFit(_) {
+      continue
+    }
+
     if not found.error.is_finite() { fail Broken { rule: "{kind.name} {sensor} isn't finite" } }
     bound = found.bound else continue
     checked += 1
@@ -120,7 +158,9 @@ fn check_bounds(kind: Awkward) {
 }
 
 fn main() {
-  _ = cores.map(Awkward.all, kind => check_bounds(kind))
+  _ = cores.map(Awkward.all, kind => check_bounds(kind, false))
+  _ = cores.map(Awkward.all, kind => check_bounds(kind, true))
+  _ = cores.map(Kind.all, kind => check_outages(kind))
   _ = cores.map(Kind.all, kind => check_rates(kind))
   _ = cores.map([true, false], has_steps => check_allowance(has_steps))
 }
