@@ -2,7 +2,8 @@
 
 import ./coder/check { Tolerance }
 import ./coder/inbox { Inbox, arrived }
-import ./coder/encoder { Encoder, signed_total }
+import ./coder/encoder { EmptyDay, Encoder, FrameTooSmall, signed_total }
+import ./coder/gaps
 import ./coder/packet { Heading, Step, min_frame_size }
 import ./coder/pattern { Label, max_readings, max_sums }
 import ./sumcoder { parse, recover }
@@ -18,7 +19,21 @@ fn batching_is_ignored<n>(start: Encoder<n>, batch: [i16], cut: Size) -> Bool {
   parts.add(batch[..cut])
   parts.add(batch[cut..])
 
-  whole.readings == parts.readings and whole.sums == parts.sums
+  whole == parts
+}
+
+// Nor does cutting a marking in two. Equal encoders send the same packets. Marking needs no heap.
+fn cut_marking_is_ignored<n>(start: Encoder<n>, count: Size, cut: Size) -> Bool {
+  require cut <= count
+  claim never allocates
+  claim result
+
+  var whole = copy start, parts = copy start
+  whole.miss(count) catch _ { return true }
+  parts.miss(cut) catch _ { return false }
+  parts.miss(count - cut) catch _ { return false }
+
+  whole == parts
 }
 
 // A sensor's whole day needs no heap, if its radio doesn't, and its sums are those of its label.
@@ -39,10 +54,29 @@ fn whole_day<n>(label: Label, step: Step, batch: [i16], edit frame: [u8]) -> Enc
   day
 }
 
+// A day is refused only if it's empty or its frame is too small,
+// and then nothing goes out.
+fn try_sending<n>(day: Encoder<n>, edit frame: [u8], edit has_sent: Bool) {
+  require frame.size >= 20, not has_sent
+  claim never allocates
+  claim (fails EmptyDay) == every time in 0..day.readings { day.gaps.has(time) }
+  claim (fails FrameTooSmall) == (not fails EmptyDay and frame.size < 20 + 4 * day.gaps.count)
+  claim if frame.size >= 51 { never fails FrameTooSmall }
+  claim if fails { not has_sent }
+
+  proof gaps.all_missed(day.gaps, day.readings)
+  day.send(edit frame, _ => has_sent = true)
+}
+
+// Whether a reading was taken, and the frame has room for the day's gaps.
+fn can_send<n>(day: Encoder<n>, frame_size: Size) -> Bool {
+  day.gaps.missed() < day.readings and frame_size >= 20 + 4 * day.gaps.count
+}
+
 // Sends a day over a radio that loses, repeats and reorders packets. The arrivals are the numbers
 // of those that get through, and a number that no packet has is skipped.
 fn received<n>(day: Encoder<n>, edit frame: [u8], arrivals: [Size]) -> Inbox {
-  require day.readings > 0, frame.size >= min_frame_size
+  require can_send(day, frame.size)
 
   // No packet is refused, and the inbox holds nothing but this day.
   claim succeeds and is_inbox_of(day, result)
@@ -101,14 +135,14 @@ spec fn is_inbox_of<n>(day: Encoder<n>, inbox: Inbox) -> Bool {
 }
 
 spec fn heading_of<n>(day: Encoder<n>) -> Heading {
-  require day.readings > 0
+  require day.gaps.missed() < day.readings
 
-  Heading { label: day.label, readings: day.readings, step: day.step, sum_count: n }
+  Heading { label: day.label, readings: day.readings, step: day.step, sum_count: n, gaps: day.gaps }
 }
 
 // Returns the packets that an encoder sends.
 fn sent<n>(day: Encoder<n>, edit frame: [u8]) -> List<List<u8>> {
-  require day.readings > 0, frame.size >= min_frame_size
+  require can_send(day, frame.size)
   claim succeeds and result.size <= n
   claim succeeds and every bytes in result { packet.carries(bytes, heading_of(day), day.sums) }
 
@@ -147,6 +181,9 @@ fn at_size<n>(label: Label, step: Step, batch: [i16], cut: Size, edit frame: [u8
 
   day = whole_day<n>(label, step, batch, edit frame)
   _ = batching_is_ignored(day, batch, cut)
+  _ = cut_marking_is_ignored(day, batch.size, cut)
+  var has_sent = false
+  try_sending(day, edit frame, edit has_sent)
   _ = received(day, edit frame, [cut])
 }
 

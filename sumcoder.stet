@@ -93,5 +93,14 @@ pub fn recover(inbox: Inbox, tolerance: Tolerance) -> Recovery fails NothingToFi
       }
   }
 
+  // The gaps are the packets', and the readings that the check is averaged over are those with
+  // values.
+  claim if succeeds {
+    inbox.heading is some(day)
+      and result.curve().gaps == day.gaps.list()
+      and result.curve().taken == day.taken()
+      and day.taken() == result.curve().values.count(slot => slot is not none)
+  }
+
   recovery.recover(inbox, tolerance)
 }

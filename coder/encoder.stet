@@ -37,9 +37,8 @@ pub type Encoder<n> {
   pub readonly readings: ReadingCount,
   pub readonly gaps: Gaps,
   pub readonly sums: [i32; n],
-} where block_size <= n <= max_sums and n % block_size == 0
+} where block_size <= n <= max_sums and n % block_size == 0 and gaps.end() <= readings
   claim every sum in @sums { -32_768 * @readings <= sum <= 32_768 * @readings }
-  claim @gaps.end() <= @readings
 
 // Starts a day. The number of sums has to be a multiple of 32, from 32 to 256. They're kept
 // exactly, and rounded to a multiple of the step only when they're sent.
@@ -72,7 +71,22 @@ pub fn Encoder.add<n>(edit self, batch: [i16]) fails DayFull {
 
 // Marks the day's next readings as missed. They keep their places, and add nothing to any sum.
 pub fn Encoder.miss<n>(edit self, count: Size) fails DayFull | TooManyGaps {
-  claim never allocates
+  spec is_full = old @readings + count > 65_535
+  spec opens_gap = count > 0 and not (old @gaps).has(old @readings - 1)
+
+  claim (fails DayFull) == is_full
+  claim (fails TooManyGaps) == (not is_full and opens_gap and (old @gaps).count == 6)
+  claim if fails or count == 0 { identical(self, old self) }
+  claim @label == old @label and @step == old @step and @sums == old @sums
+  claim if succeeds {
+    @readings == old @readings + count and @gaps.count == (old @gaps).count + Int(opens_gap)
+  }
+
+  claim if succeeds {
+    every time: Int {
+      @gaps.has(time) == ((old @gaps).has(time) or old @readings <= time < @readings)
+    }
+  }
 
   room = max_readings - @readings
   if count > room { fail DayFull { room } }
@@ -91,6 +105,8 @@ pub fn Encoder.send<n, E>(self, edit frame: [u8], transmit: fn([u8]) fails E)
   if @gaps.missed() == @readings { fail EmptyDay {} }
   needed = frame_size_for(@gaps.count)
   if frame.size < needed { fail FrameTooSmall { needed } }
+
+  // allow(slow-guard): it adds up at most six gaps.
   heading = Heading { label: @label, readings: @readings, step: @step, sum_count: n, gaps: @gaps }
   packet.write_all(heading, @sums, edit frame, transmit)
 }

@@ -51,6 +51,17 @@ internal fn Gaps.end(self) -> Int {
 // that one.
 internal fn Gaps.add(edit self, run: Gap) fails TooManyGaps {
   require run.length > 0, @end() <= run.start, run.end() <= max_readings
+  spec opens = not (old self).has(Int(run.start) - 1)
+
+  claim fails == (opens and old @count == max_gaps)
+  claim if fails { identical(self, old self) } else { @end() == run.end() }
+  claim if succeeds { @count == old @count + Int(opens) }
+  claim if succeeds { @missed() == (old self).missed() + run.length }
+  claim if succeeds {
+    every time: Int {
+      @has(time) == ((old self).has(time) or run.start <= time < run.end())
+    }
+  }
 
   if @count > 0 and @end() == run.start {
     @slots[@count - 1].length += run.length
@@ -59,4 +70,31 @@ internal fn Gaps.add(edit self, run: Gap) fails TooManyGaps {
     @slots[@count] = run
     @count += 1
   }
+}
+
+// How many readings were missed before a time.
+internal spec fn Gaps.missed_until(self, time: Int) -> Int {
+  @slots.sum(gap => min(gap.end(), time) - min(Int(gap.start), time))
+}
+
+// The gaps' lengths add up to the number of times that are in them.
+internal proof fn lengths_count_times(gaps: Gaps, values: [F64?]) {
+  require every time, slot in values { (slot is none) == gaps.has(time) }
+  claim values.count(slot => slot is not none) == values.size - gaps.missed_until(values.size)
+
+  if values.size > 0 {
+    last = values.size - 1
+    lengths_count_times(gaps, values[..last])
+    prove gaps.missed_until(values.size) == gaps.missed_until(last) + Int(gaps.has(last))
+  }
+}
+
+// The lengths add up to the whole day only if every time is in a gap.
+pub proof fn all_missed(gaps: Gaps, readings: Size) {
+  require gaps.end() <= readings
+  claim (gaps.missed() == readings) == every time in 0..readings { gaps.has(time) }
+
+  // If any reading was taken, the first is here.
+  first = if gaps.has(0) { gaps.slots[0].end() } else { 0 }
+  prove not gaps.has(first) and (first < readings) == (gaps.missed() != readings)
 }

@@ -36,6 +36,11 @@ spec fn lists_gaps(bytes: [u8], gaps: [Gap]) -> Bool {
   }
 }
 
+proof fn own_gaps_are_possible(bytes: [u8], heading: Heading) {
+  require lists_gaps(bytes, heading.gaps.list())
+  claim has_possible_gaps(bytes, heading.gaps.count, heading.readings)
+}
+
 spec fn gap_start(bytes: [u8], i: Int) -> Int { bytes.load_le16(12 + 4 * i) }
 
 spec fn gap_length(bytes: [u8], i: Int) -> Int { bytes.load_le16(14 + 4 * i) }

@@ -105,6 +105,7 @@ fn write(heading: Heading, first: SumIndex, run: [i32], width: Width, edit out: 
   claim has_header(out, heading, first, run.size)
   claim every i, sum in run { has_code(out, i, round(sum, heading.step)) }
 
+  (start, end) = (codes_start(heading.gaps.count), out.size - checksum_size)
   out.store_le16(0, heading.label.sensor)
   out.store_le16(2, heading.label.day)
   out.store_le16(4, u16(heading.readings))
@@ -113,26 +114,42 @@ fn write(heading: Heading, first: SumIndex, run: [i32], width: Width, edit out: 
   out[9] = u8(first)
   out[10] = u8(first + run.size - 1)
   out[11] = u8(width)
-  for i, gap in heading.gaps.list() {
-    out.store_le16(header_size + gap_size * i, gap.start)
-    out.store_le16(header_size + gap_size * i + 2, gap.length)
+  write_gaps(heading.gaps.list(), edit out[header_size..start])
+  write_codes(run, heading.step, width, edit out[start..end])
+  out.store_le32(end, checksum(out[..end]))
+  prove out[8] / 16 == heading.gaps.count and 32 * (out[8] % 16) == heading.sum_count
+  prove lists_gaps(out, heading.gaps.list())
+  proof own_gaps_are_possible(out, heading)
+}
+
+fn write_gaps(gaps: [Gap], edit out: [u8]) {
+  require out.size == gap_size * gaps.size
+  claim every i, gap in gaps {
+    out.load_le16(4 * i) == gap.start and out.load_le16(4 * i + 2) == gap.length
   }
 
-  (start, end) = (codes_start(heading.gaps.count), out.size - checksum_size)
-  out[start..end].fill(0)
-  spec header = out[..start]
-  for i, sum in run {
-    invariant out[..start] == header
-    invariant every bit in i * width..8 * (end - start) { not is_set(out[start..end], bit) }
-
+  for i, gap in gaps {
     invariant every j in 0..i {
-      holds_code(out[start..end], j * width, width, round(run[j], heading.step))
+      out.load_le16(4 * j) == gaps[j].start and out.load_le16(4 * j + 2) == gaps[j].length
     }
 
-    put_code(edit out[start..end], i * width, width, round(sum, heading.step))
+    out.store_le16(gap_size * i, gap.start)
+    out.store_le16(gap_size * i + 2, gap.length)
   }
+}
 
-  out.store_le32(end, checksum(out[..end]))
+fn write_codes(run: [i32], step: Step, width: Width, edit out: [u8]) {
+  require run.size <= max_sums, run.size * width <= 8 * out.size
+  proved require every sum in run { fits(round(sum, step), width) }
+  claim every i, sum in run { holds_code(out, i * width, width, round(sum, step)) }
+
+  out.fill(0)
+  for i, sum in run {
+    invariant every bit in i * width..8 * out.size { not is_set(out, bit) }
+    invariant every j in 0..i { holds_code(out, j * width, width, round(run[j], step)) }
+
+    put_code(edit out, i * width, width, round(sum, step))
+  }
 }
 
 pub fn parse(bytes: [u8]) -> Packet fails BadPacket {
@@ -163,12 +180,21 @@ pub fn parse(bytes: [u8]) -> Packet fails BadPacket {
 
   packed = bytes[codes_start(gap_count)..end]
   codes = List.filled_by(count, i => code_at(packed, i * width, width))
+
+  // allow(slow-guard): it adds up at most six gaps.
   Packet { heading: Heading { label, readings, step, sum_count, gaps }, first, codes }
 }
 
 // Returns a packet's gaps, or none if no sensor could have had them.
 fn read_gaps(bytes: [u8], count: GapCount, readings: ReadingCount) -> Gaps? {
   require bytes.size >= codes_start(count)
+  claim (result is not none) == (readings > 0 and has_possible_gaps(bytes, count, readings))
+  claim if result is some(found) {
+    found.count == count
+      and lists_gaps(bytes, found.list())
+      and found.end() <= readings
+      and found.missed() < readings
+  }
 
   var gaps = no_gaps
   for i in 0..count {

@@ -56,11 +56,17 @@ pub fn recover(inbox: Inbox, tolerance: Tolerance) -> Recovery fails NothingToFi
         and bound <= tolerance)
   }
 
+  claim if succeeds {
+    result.curve().taken == result.curve().values.count(slot => slot is not none)
+  }
+
   heading = inbox.heading else fail NothingToFit {}
   terms = fit(heading, inbox.fitting_sums())
   if terms.is_empty() { fail NothingToFit {} }
 
   values = draw(terms, heading)
+  proof gaps.lengths_count_times(heading.gaps, values)
+  prove heading.gaps.missed_until(heading.readings) == heading.gaps.missed()
   curve = Curve {
     values,
     terms,
@@ -91,8 +97,14 @@ fn draw(terms: [Term], day: Heading) -> List<F64?> {
 
   List.filled_by(day.readings, time => {
     if day.gaps.has(time) { return none }
-    some(terms.sum(term => term.amount * term.shape.value(time, day.readings)))
+    some(value_at(terms, time, day.readings))
   })
+}
+
+fn value_at(terms: [Term], time: Size, readings: Size) -> F64 {
+  claim identical(result, total_at(terms, time, readings))
+
+  terms.sum(term => term.amount * term.shape.value(time, readings))
 }
 
 // What the terms add up to at one reading.
