@@ -102,5 +102,9 @@ pub fn recover(inbox: Inbox, tolerance: Tolerance) -> Recovery fails NothingToFi
       and day.taken() == result.curve().values.count(slot => slot is not none)
   }
 
+  claim if succeeds and inbox.heading is some(day) {
+    shapes.steps_avoid(day.gaps, result.curve().terms)
+  }
+
   recovery.recover(inbox, tolerance)
 }

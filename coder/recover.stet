@@ -83,7 +83,7 @@ pub fn recover(inbox: Inbox, tolerance: Tolerance) -> Recovery fails NothingToFi
 }
 
 fn fit(heading: Heading, sums: [Sum]) -> List<Term> {
-  claim 2 * result.size <= sums.size
+  claim 2 * result.size <= sums.size and shapes.steps_avoid(heading.gaps, result)
 
   search.fit(heading, sums.map(sum => sum.index), sums.map(sum => F64(sum.value)))
 }

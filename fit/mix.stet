@@ -137,7 +137,7 @@ inline fn gain(product: F64, novelty: F64, energy: F64) -> F64 {
 inline fn is_novel(novelty: F64, energy: F64) -> Bool { novelty > least_novelty * (energy + 1.0) }
 
 internal fn Mix.terms(self, catalog: Catalog) -> List<Term> {
-  claim result.size == @size()
+  claim result.size == @size() and catalog.has_steps_of(result)
 
   // A second pass fits what rounding left over from the first.
   var amounts = List.filled(@members.size, 0.0), left = copy @target

@@ -56,6 +56,7 @@ data Offer { id: Size, cost: F64 }
 pub fn fit(heading: Heading, indexes: [SumIndex], values: [F64]) -> List<Term> {
   require indexes.size == values.size
   claim 2 * result.size <= values.size
+  claim shapes.steps_avoid(heading.gaps, result)
 
   if values.size < 2 { return [] }
   catalog = Catalog.new(Signs.new(heading.label, heading.readings, indexes, heading.gaps))
@@ -91,6 +92,7 @@ fn Problem.add_slowest(self, edit mix: Mix, waves: Size) {
 fn Problem.grow(self, edit mix: Mix, edit best: Answer, edit gains: [F64]) {
   proved require @has_room_for(mix) and 2 * best.terms.size <= @sum_count
   claim @has_room_for(mix) and 2 * best.terms.size <= @sum_count
+  claim if @catalog.has_steps_of((old best).terms) { @catalog.has_steps_of(best.terms) }
 
   var lowest = @consider(mix, edit best), misses = 0
   while misses < patience and mix.size() < @most_terms() {
@@ -109,6 +111,7 @@ fn Problem.grow(self, edit mix: Mix, edit best: Answer, edit gains: [F64]) {
 fn Problem.prune(self, edit mix: Mix, edit best: Answer, edit gains: [F64]) {
   proved require @has_room_for(mix) and 2 * best.terms.size <= @sum_count
   claim @has_room_for(mix) and 2 * best.terms.size <= @sum_count
+  claim if @catalog.has_steps_of((old best).terms) { @catalog.has_steps_of(best.terms) }
 
   while mix.size() > 1 {
     (error, prices) = (mix.error(), @prices_of(mix))

@@ -1,6 +1,7 @@
 // The shapes that a curve is mixed from, and the sums that each would give on its own.
 
 import math { pi }
+import ../coder/gaps as day_gaps { Gaps }
 import ./signs { Lanes, Signs, lanes }
 
 // The fastest wave has 24 cycles a day. Anything sharper is left to the steps.
@@ -11,6 +12,13 @@ const max_half_cycles = 48
 pub type Shape = level | step(Size) | cosine(Size) | sine(Size)
 
 pub data Term { shape: Shape, amount: F64 }
+
+// Whether no step begins at a missed time.
+pub spec fn steps_avoid(gaps: Gaps, terms: [Term]) -> Bool {
+  every term in terms {
+    if term.shape is :step(start) { not gaps.has(start) }
+  }
+}
 
 pub fn Shape.value(self, time: Size, readings: Size) -> F64 {
   match self {
@@ -36,6 +44,8 @@ internal type Catalog {
 }
 
 internal fn Catalog.new(take signs: Signs) -> Catalog {
+  claim result.times() == old signs.times
+
   // With less than a reading for each half cycle, a wave would look just like a slower one.
   waves = 2 * min(max_half_cycles, signs.readings)
   var wave_sums = List<List<F64>>(), signals = List.filled(signs.columns(), [0.0; lanes])
@@ -71,6 +81,17 @@ simd fn draw_waves(slowest: Size, signs: Signs, edit signals: [Lanes]) {
 
     last = now
     for k in 0..lanes { now[k] = last[k] * keep[k] + last[k ^ 1] * cross[k] }
+  }
+}
+
+internal spec fn Catalog.times(self) -> [u16] { @signs.times }
+
+// Whether each step begins at the time of one of the columns.
+internal spec fn Catalog.has_steps_of(self, terms: [Term]) -> Bool {
+  every term in terms {
+    if term.shape is :step(start) {
+      any time in @times() { time == start }
+    }
   }
 }
 

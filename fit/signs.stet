@@ -27,6 +27,8 @@ internal simd fn Signs.new(
   sums: [SumIndex],
   gaps: Gaps = no_gaps,
 ) -> Signs {
+  claim every time in result.times { not gaps.has(time) }
+
   var times = List<u16>()
   for time in 0..readings {
     if not gaps.has(time) { times.push(u16(time)) }
