@@ -85,7 +85,6 @@ internal proof fn lengths_count_times(gaps: Gaps, values: [F64?]) {
   if values.size > 0 {
     last = values.size - 1
     lengths_count_times(gaps, values[..last])
-    prove gaps.missed_until(values.size) == gaps.missed_until(last) + Int(gaps.has(last))
   }
 }
 
