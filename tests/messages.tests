@@ -1,5 +1,7 @@
+import ../coder/helpers { gaps_of }
 import sumcoder {
-  BadPacket, DayFull, Doubt, EmptyDay, FrameTooSmall, Label, Misfit, NothingToFit, TooManyGaps,
+  BadPacket, DayFull, Doubt, EmptyDay, FrameTooSmall, Heading, Label, Misfit, NothingToFit,
+  TooManyGaps,
 }
 
 test "each refusal explains itself" {
@@ -17,4 +19,10 @@ test "each refusal explains itself" {
   expect "{Misfit.contradicts(5)}" == "sum 5 has already arrived with another value"
   expect "{NothingToFit {}}" == "too few sums arrived to fit a curve"
   expect "{Doubt.too_few_checks}" == "fewer than 8 check sums arrived"
+}
+
+test "a heading can be printed, with its gaps" {
+  label = Label { sensor: 7, day: 9 }
+  heading = Heading { label, readings: 5, step: 1, sum_count: 32, gaps: gaps_of([(2, 1)]) }
+  expect "{heading}".ends_with(`gaps: [Gap { start: 2, length: 1 }] }`)
 }
