@@ -42,6 +42,8 @@ type Problem {
   rounding: F64,
   // The error of a level alone.
   spread: F64,
+  // The cost of naming each shape.
+  prices: List<F64>,
   // The ids after the level's, as ranges in which prices never fall from one id to the next.
   ranges: List<(Size, Size)>,
 }
@@ -65,8 +67,16 @@ pub fn fit(heading: Heading, indexes: [SumIndex], values: [F64]) -> List<Term> {
   mix.add(catalog, 0)
 
   rounding = F64(heading.step).powi(2) / 12.0
-  ranges = price_ranges(catalog)
-  problem = Problem { catalog, sum_count: values.size, rounding, spread: mix.error(), ranges }
+  (prices, ranges) = (price_list(catalog), price_ranges(catalog))
+  problem = Problem {
+    catalog,
+    sum_count: values.size,
+    rounding,
+    spread: mix.error(),
+    prices,
+    ranges,
+  }
+
   var best = problem.answer(mix)
   var gains = List.filled(problem.catalog.size(), 0.0)
   for waves in head_starts {
@@ -240,17 +250,20 @@ fn Problem.prices_of(self, mix: Mix) -> F64 {
   total
 }
 
+fn Problem.price(self, id: Size) -> F64 { @prices[id] }
+
 // A step is equally likely at any time, and a slow wave is likelier than a fast one. A step just
 // after a gap stands for one at any time in it, or else a wave would win across a long gap.
-fn Problem.price(self, id: Size) -> F64 {
-  match @catalog.shape(id) {
+fn price_list(catalog: Catalog) -> List<F64> {
+  plain_step = F64(catalog.first_wave()).ln()
+  List.filled_by(catalog.size(), id => match catalog.shape(id) {
     :level => 0.0
-    :step(_) => {
-      missed = @catalog.missed_before(id)
-      (F64(@catalog.first_wave() + missed) / F64(1 + missed)).ln()
+    :step(_) => match catalog.missed_before(id) {
+      0 => plain_step
+      missed => (F64(catalog.first_wave() + missed) / F64(1 + missed)).ln()
     }
     :cosine(half_cycles) | :sine(half_cycles) => 1.0 + 1.5 * F64(half_cycles).ln()
-  }
+  })
 }
 
 // Prices fall only at a step that follows a gap, and at the first wave.
