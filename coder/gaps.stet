@@ -32,11 +32,6 @@ pub type Gaps { pub readonly count: GapCount, slots: [Gap; max_gaps] }
 
 pub Gaps is Equal
 
-// This lets a heading be printed.
-pub Gaps is Shown {
-  fn text(self) -> LogLine { "{@list()}" }
-}
-
 pub const no_gaps = Gaps { count: 0, slots: [unused; max_gaps] }
 
 pub fn Gaps.list(self) -> [Gap] { @slots[..@count] }

@@ -52,6 +52,15 @@ pub data Heading {
   gaps: Gaps = no_gaps,
 } where gaps.end() <= readings <= max_readings and gaps.missed() < readings
 
+// Without this, another package couldn't print a heading, since it holds an array.
+pub Heading is Shown {
+  fn text(self) -> LogLine {
+    gaps: LogLine = if @gaps.count == 0 { "" } else { ", gaps: {@gaps.list()}" }
+    sizes: LogLine = "readings: {@readings}, step: {@step}, sum_count: {@sum_count}"
+    "Heading \{ label: {@label}, {sizes}{gaps} }"
+  }
+}
+
 // Returns how many of the day's readings weren't missed.
 pub fn Heading.taken(self) -> ReadingCount { @readings - @gaps.missed() }
 

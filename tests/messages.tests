@@ -25,4 +25,6 @@ test "a heading can be printed, with its gaps" {
   label = Label { sensor: 7, day: 9 }
   heading = Heading { label, readings: 5, step: 1, sum_count: 32, gaps: gaps_of([(2, 1)]) }
   expect "{heading}".ends_with(`gaps: [Gap { start: 2, length: 1 }] }`)
+  expect "{Heading { ..heading, gaps: gaps_of([]) }}"
+    == `Heading { label: Label { sensor: 7, day: 9 }, readings: 5, step: 1, sum_count: 32 }`
 }
