@@ -1,7 +1,7 @@
 # Notes
 
 ## Open questions about the spec
-None.
+- **Is a change of level across a gap always a step?** The ticket says that it's a step at the first reading after the gap. But the sums can't show whether the level jumped or drifted, and a slow wave can fit both sides. Here the search favors the step, and takes a wave only if it explains the sums better. The values are within the same bound either way.
 
 ## Rules that must always hold
 1. The encoder's memory never grows, however many readings it takes or misses.
@@ -28,4 +28,4 @@ None.
 - A day with no gap is sent in the same bytes as before there were gaps. Each packet of any other day lists all of its gaps, and a receiver from before then refuses it.
 - The smallest frame that a day can be sent in depends only on how many gaps it has, and not on its sums.
 - A packet is malformed if it has over six gaps, if one is empty or runs past the day's end, if they touch, overlap or are out of order, or if they leave no reading taken.
-- A curve's waves are timed to the whole day. Its fit, mismatch, bound and verdict are about the readings taken alone. No step begins at a missed time, so a change of level across a gap is a step at the first reading after it.
+- A curve's waves are timed to the whole day. Its fit, mismatch, bound and verdict are about the readings taken alone. No step begins at a missed time, so a step across a gap is at the first reading after it.

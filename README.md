@@ -40,25 +40,41 @@ fn main() {
 | Call | What it does |
 |-|-|
 | `Encoder<n>.new(label, step)` | Starts a day with n sums: 32, 64 and so on up to 256. The label seeds the pattern. |
-| `encoder.add(batch)` | Takes the next 16-bit readings, up to 65,535 in a day. They have to be evenly spaced, so if one is missed, repeat the last. |
-| `encoder.send(edit frame, transmit)` | Passes each packet to `transmit`. The frame needs at least 20 bytes, and 16 of each packet are its header and checksum. |
-| `parse(bytes)` | Reads a packet. An Inbox holds one sending, so with many sensors, or one that also sends partway through its day, keep one for each `packet.heading`. |
+| `encoder.add(batch)` | Takes the next 16-bit readings, up to 65,535 in a day. They have to be evenly spaced. |
+| `encoder.miss(count)` | Marks the next readings as missed. They keep their places in the day, and count toward its 65,535. It fails with `DayFull`, or else with `TooManyGaps` if it would open a seventh gap, and then changes nothing. |
+| `encoder.send(edit frame, transmit)` | Passes each packet to `transmit`. The frame needs at least 20 bytes, and 4 more for each gap. Before anything goes out, it fails with `EmptyDay` if no reading was taken, or else with `FrameTooSmall`. |
+| `parse(bytes)` | Reads a packet. Its `heading.gaps.list()` has all of the day's gaps. An Inbox holds one sending, so with many sensors, or one that also sends partway through its day, keep one for each `packet.heading`. |
 | `inbox.accept(packet)` | Stores its sums. Packets may be lost, repeated or out of order. `inbox.missing()` counts the sums that are yet to arrive. |
 | `recover(inbox, tolerance)` | Returns `:reliable(curve)` or `:unreliable(curve, doubt)`. It fails if the sums give nothing to fit, as when fewer than two fitting sums arrived. |
 
-A curve has its `values`, the `terms` that they're mixed from, and a `check`. `check.mismatch` is the root-mean-square error that the check sums measure, in the readings' units. `check.error_bound` adds a margin for chance and rounding. A curve is reliable if at least 8 check sums arrived, and that bound is within your tolerance.
+A curve has `values` for the whole day, each of which is `none` if that reading was missed. It also has the `terms` that they're mixed from, its `gaps` in order, each with a `start` and a `length`, the number of readings `taken`, and a `check`. `check.mismatch` is the root-mean-square error that the check sums measure, over the readings taken and in their units. `check.error_bound` adds a margin for chance and rounding. A curve is reliable if at least 8 check sums arrived, and that bound is within your tolerance.
 
-demo/main.stet draws five vines' days, sent over a lossy radio, and bench/main.stet times 500 vines. To see the demo, run `stet build demo/main.stet -o tmp/demo` and then tmp/demo. The packet format is at the top of coder/packet.stet.
+demo/main.stet draws six vines' days, one with a gap, sent over a lossy radio, and bench/main.stet times 500 vines. To see the demo, run `stet build demo/main.stet -o tmp/demo` and then tmp/demo. The packet format is at the top of coder/packet.stet.
+
+## Missed readings
+Every time in the day needs either a reading or a marking, or the later ones land at the wrong times.
+- **Mark a gap** when the true value could move by more than you'd tolerate, as when a probe is unplugged or a sensor starts late. A repeated reading looks just like a measured one, so the curve would show invented hours and still be called reliable.
+- **Repeat the last reading** when just one or two are dropped, and the value can hardly have moved. A gap is an unbroken run of missed readings, and a day has only six, so keep them for real outages.
+- **If a seventh is refused,** the day hasn't moved on. Repeat the last reading if the outage is brief. Otherwise send the day as it stands, and start another under a label that hasn't been used.
+
+| Gaps | 0 | 1 | 2 | 3 | 4 | 5 | 6 |
+|-|-|-|-|-|-|-|-|
+| Smallest frame, in bytes | 20 | 24 | 28 | 32 | 36 | 40 | 44 |
+| Bytes of each packet that aren't sums | 16 | 20 | 24 | 28 | 32 | 36 | 40 |
+
+So a frame of 51 bytes is enough for any day. Every packet lists all the gaps, which leaves less room for sums: in such frames, six gaps take about three times as many packets as none. Update the receiver before the sensors, since an older one refuses every packet of a day with gaps.
+
+The terms say nothing about a missed time, so don't use them to fill a gap. A change of level across a gap is a step at the first reading after it, unless a wave explains the readings on both sides better. Waves are timed to the whole day, so a short run of readings in a long day has only slow ones to choose from.
 
 ## Choosing the numbers
 - **Sums.** Allow about 10 for each wave that you expect and 16 for each step, and more if packets get lost. A spike or a pulse is two steps. With 32, one lost packet leaves too few to check. On the benchmark's made-up days, 64 sums recover over 97% and 96 recover all, apart from pure noise. It hasn't been tried on real sensors.
-- **Step.** Rounding looks like noise of `step / √(12 × readings)` in each reading, so 32 is like 0.24 for 1,440 readings. Doubling the step saves a bit on each sum.
+- **Step.** Rounding looks like noise of `step / √(12 × readings)` in each reading, so 32 is like 0.24 for 1,440 readings. Here and below, only those taken count. Doubling the step saves a bit on each sum.
 - **Tolerance.** The error includes the sensor's own noise, and the margin is 1.3 to 2.5 times, so allow at least four times that noise. Rounding needs up to about `2 × step / √readings` on top, which matters on a short day.
 
 **The check is statistical.** A curve whose error is just over the tolerance passes up to about one time in 100, and a worse one usually less often.
 - That's for one call of `recover`. Calling it after each packet until it passes gives a bad curve many tries, and in one trial the bound then failed on 4 days in 100. So wait for all the packets that you expect.
-- It's an average over the day, so a reliable curve can lack a brief spike. With only 8 check sums, two equal errors of any size cancel in all of them one time in 256.
-- It judges the `values`, and not the `terms`. Different mixes can add up to nearly the same curve, and some have large amounts that cancel.
+- It's an average over the readings taken, so a reliable curve can lack a brief spike. With only 8 check sums, two equal errors of any size cancel in all of them one time in 256.
+- It judges the `values`, and not the `terms`. Different mixes can add up to nearly the same curve, and some have large amounts that cancel. Long gaps make that likelier.
 
 On one core of a Xeon server, with 96 sums, encoding takes 8 ns a reading in large batches, and recovering 1,440 readings takes 3 to 4 ms. The longest day with 256 sums takes about 0.3 s, or over 1 s if it has dozens of steps.
 
@@ -66,35 +82,40 @@ On one core of a Xeon server, with 96 sums, encoding takes 8 ns a reading in lar
 These hold for every input and all eight numbers of sums, of the calls that sumcoder.stet gives you.
 
 **On the sensor**
-- Starting a day, adding readings and sending never use the heap, apart from what your `transmit` does.
+- Starting a day, adding readings, marking missed ones and sending never use the heap, apart from what your `transmit` does.
 - The pattern follows the formula at the top of coder/pattern.stet, for every sensor, day, sum and time.
 - Each sum is exactly the signed total of its readings, with no overflow, and is the same however they're batched. A batch is refused only if the day has no room for it, and then changes nothing.
+- A marking moves the day on, puts just its own times in the gaps and changes no sum. It's refused exactly when the day has no room for it, or else when it would open a seventh gap. A refused marking changes nothing, and nor does one of none. Making an accepted one in two parts leaves the encoder just the same.
+- Sending is refused exactly when every reading was missed, or else when the frame is smaller than the table above says, and then nothing goes out.
 
 **From the sensor to the inbox**
-- However a sending's packets are lost, repeated or reordered, each one that arrives is parsed and accepted. Each sum in the inbox is then within half a step of the encoder's, under the encoder's own label, step and count of readings. If no packet is lost, no sum is missing.
-- `parse` accepts exactly the bytes that fit the format, and refuses a packet that has any one byte damaged, is cut short or has bytes added at its end. No bytes can make `parse` or `accept` panic.
+- However a sending's packets are lost, repeated or reordered, each one that arrives is parsed and accepted. Each sum in the inbox is then within half a step of the encoder's, under the encoder's own label, step, count of readings and gaps. If no packet is lost, no sum is missing.
+- `parse` accepts exactly the bytes that fit the format, which rules out gaps that no sensor could have had. It refuses a packet that has any one byte damaged, is cut short or has bytes added at its end. No bytes can make `parse` or `accept` panic.
 - `accept` stores exactly its packet's sums. It refuses just those packets that have another label or disagree with earlier ones, and they change nothing. `missing` counts the sums that haven't arrived.
 
-The proof is about the packets of one sending. An inbox can't tell apart two that have the same label, step and counts, unless they disagree about a sum, so don't use a label for two days. Damage to several bytes can get past the checksum, about one time in four billion, and so can a forgery.
+The proof is about the packets of one sending. An inbox can't tell apart two that have the same label, step, counts and gaps, unless they disagree about a sum, so don't use a label for two days. Damage to several bytes can get past the checksum, about one time in four billion, and so can a forgery.
 
 **From the inbox to the verdict**
 - The fit is given exactly the fitting sums that arrived, and the check exactly the check sums that arrived. Neither is given anything in place of a missing one.
 - Changing or losing check sums never changes the curve.
-- A curve has a value for each reading, which is what its terms add up to. It has at most half as many terms as there are fitting sums.
-- The mismatch is worked out from those very values, as the root mean square of their misses on the check sums, over √readings. The error bound adds half a step, over √readings too, and multiplies that by the margin for chance.
+- A curve has a value for each reading taken, which is what its terms add up to, and none at a missed time. It lists the packets' gaps, and `taken` is the number of its values that aren't `none`.
+- It has at most half as many terms as there are fitting sums, and no step begins at a missed time.
+- The mismatch is worked out from those very values, as the root mean square of their misses on the check sums, over √`taken`. The error bound adds half a step, over √`taken` too, and multiplies that by the margin for chance.
 - A curve is reliable exactly when at least 8 check sums arrived, and that bound is within your tolerance. The doubt says which of the two failed.
 - `recover` never runs forever. That it doesn't stall or panic is only tested.
 
 The others are about the calls of `recover` that return, and about its floating-point arithmetic as it's written. They don't say that the margin is large enough, that a curve is found, or that it's any good.
 
 ## What's only tested
-- That the margin is right, that the mismatch and its bound measure the true error, and how often a bad curve passes. test/orchard.stet tries the bound on about 5,000 awkward days.
+- That the margin is right, that the mismatch and its bound measure the true error, and how often a bad curve passes. test/orchard.stet tries the bound on about 10,000 awkward days, half of them drawn with gaps.
 - That the search finds a good curve from the sums that it's given, at the rates above, and never one that explains them worse than a flat line does. Its arithmetic is compared with plain versions.
+- That the search leaves missed readings out and times its waves to the whole day, and that it finds a step after a gap.
 - That the shapes have the right values, and that no wave is faster than 24 cycles a day.
 - That the format is the one that sensors already send. tests/format.tests takes fixed readings to fixed bytes, and those bytes to a curve. The values come from a second implementation in Python, and not from a real sensor.
+- That a receiver from before there were gaps refuses a packet that has any. The test looks at the byte that it objects to.
 - That an encoder of 96 sums takes about 440 bytes.
 - That codes are no wider than they need be, and that sending stops when `transmit` fails.
 - That another sensor or day has unrelated signs.
 
 ## What's checked at run time
-The search's indexes are, and so are the limits on a step, a tolerance, a frame's size and a `Packet` that you build yourself. A call that breaks one panics, unless the compiler has refused it already.
+The search's indexes are, and so are the limits on a step, a tolerance, a frame's size and a `Packet` or `Heading` that you build yourself. A call that breaks one panics, unless the compiler has refused it already.

@@ -26,6 +26,21 @@ test "an encoder of 96 sums takes about 440 bytes" {
   expect memory_size(encoders) is some(size) and size <= 1000 * 450
 }
 
+test "six gaps take about three times as many packets as none" {
+  counts = [0, 6].map(gaps => {
+    var encoder = Encoder<96>.new(Label { sensor: 7, day: 100 }, 32), frame = [u8(0); 51], sent = 0
+    for part in 0..6 {
+      encoder.add(List.filled(230, i16(2000)))
+      if part < gaps { encoder.miss(10) }
+    }
+
+    encoder.send(edit frame, _ => sent += 1)
+    sent
+  })
+
+  expect counts == [5, 16]
+}
+
 test "an inbox for each heading keeps both an early sending and the whole day" {
   var encoder = Encoder<32>.new(Label { sensor: 7, day: 100 }, 1), frame = [u8(0); 51]
   var inboxes = Map<Heading, Inbox>()
