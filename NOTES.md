@@ -1,7 +1,7 @@
 # Notes
 
 ## Open questions about the spec
-- **Is a change of level across a gap always a step?** The ticket says that it's a step at the first reading after the gap. But the sums can't show whether the level jumped or drifted, and a slow wave can fit both sides. Here the search favors the step, and takes a wave only if it explains the sums better. The values are within the same bound either way.
+- **Is a change of level across a gap always a step?** The ticket says that it's a step at the first reading after the gap. But the sums can't show whether the level jumped or drifted, and a slow wave can fit both sides. Here the search favors the step, and takes a wave only if it explains the sums better. The check judges the values either way.
 
 ## Rules that must always hold
 1. The encoder's memory never grows, however many readings it takes or misses.

@@ -118,4 +118,4 @@ The others are about the calls of `recover` that return, and about its floating-
 - That another sensor or day has unrelated signs.
 
 ## What's checked at run time
-The search's indexes are, and so are the limits on a step, a tolerance, a frame's size and a `Packet` or `Heading` that you build yourself. A call that breaks one panics, unless the compiler has refused it already.
+The search's indexes are, and so are the limits on a step, a tolerance, a marking's count, which can't be negative, a frame's 20 bytes and a `Packet` or `Heading` that you build yourself. A call that breaks one panics, unless the compiler has refused it already.
