@@ -87,24 +87,25 @@ test "sending stops when the radio fails" {
 
 type Call = add(List<i16>) | miss(u8)
 
-test "any batching of readings and markings gives the plain version's day" (
-  label: Label,
-  calls: List<Call>,
-) {
-  var encoder = Encoder<32>.new(label, 1), day = List<i16?>()
+fn expect_plain_day(label: Label, calls: [Call]) {
+  var encoder = Encoder<32>.new(label, 1), day = List<i16?>(), gap_count = 0
   for call in calls {
+    room = 65_535 - day.size
     match call {
+      :add(batch) if batch.size > room => expect encoder.add(batch) fails DayFull { .. }
       :add(batch) => {
         encoder.add(batch)
         day.extend(batch.map(reading => some(reading)))
       }
+      :miss(count) if count > room => expect encoder.miss(count) fails DayFull { .. }
       :miss(count) => {
-        longer = day + List<i16?>.filled(count, none)
-        if longer.chunks_by(slot => slot is none).count(run => run[0] is none) > 6 {
+        opens_gap = count > 0 and (day.is_empty() or day[day.size - 1] is not none)
+        if opens_gap and gap_count == 6 {
           expect encoder.miss(count) fails TooManyGaps {}
         } else {
           encoder.miss(count)
-          day = longer
+          day.grow_by(count, none)
+          gap_count += Int(opens_gap)
         }
       }
     }
@@ -121,6 +122,18 @@ test "any batching of readings and markings gives the plain version's day" (
   }
 
   expect singly == encoder
+}
+
+test "any batching of readings and markings gives the plain version's day" (
+  label: Label,
+  calls: List<Call>,
+) {
+  expect_plain_day(label, calls)
+}
+
+test "many small markings fill a day" {
+  markings = [Call.miss(36)] + List.filled(262, Call.miss(250))
+  expect_plain_day(vine, markings + [Call.add(List.filled(250, i16(1))), :add([1]), :miss(248)])
 }
 
 // A day that takes a reading before and after each gap.
