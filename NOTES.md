@@ -1,7 +1,7 @@
 # Notes
 
 ## Open questions about the spec
-- **Is a change of level across a gap always a step?** The ticket says that it's a step at the first reading after the gap. But the sums can't show whether the level jumped or drifted, and a slow wave can fit both sides. Here the search favors the step, and takes a wave only if it explains the sums better. The check judges the values either way.
+None.
 
 ## Rules that must always hold
 1. The encoder's memory never grows, however many readings it takes or misses.
@@ -11,6 +11,8 @@
 5. A sum that didn't arrive is left out. It's never taken for zero.
 6. A sum arrives within half a rounding step of its true value, or not at all. A packet that's damaged, or from another sensor or day, changes nothing.
 7. A missed reading is never taken for zero, or shown as a value, whichever packets are lost.
+8. No value of a curve is outside the limits that were given.
+9. A value that was within the limits is never changed by them.
 
 ## Other rules
 - The caller gives a tolerance, in the readings' own units. A curve passes only if the check sums show its root-mean-square error to be within that, with a margin for their being few and rounded. The margin is for one check, made once the packets are in.
@@ -22,10 +24,14 @@
 - If two packets disagree about a sum, the first one stands.
 - A day with no reading taken can't be sent, however many were missed. That's the refusal that's given, even if the frame is too small as well.
 - A sum that's halfway between two steps is rounded away from zero.
-- A curve's values aren't rounded, or limited to the range of a reading.
+- A curve's values aren't rounded. They're limited only on a side for which the caller gave a limit, and can otherwise go beyond the range of a reading.
+- A limit is a whole number that a reading could be. A value beyond one becomes exactly that limit, and is counted as moved. One that's exactly on it isn't, and nor is a missed time, which still has no value. Limits never change the terms.
+- The mismatch, bound and verdict are of the values after they've been moved, since those are what the caller gets. So limits that cut off real readings can make a curve unreliable.
+- The two limits may be equal. A lowest above the highest is refused before the inbox is looked at, with a failure of its own.
 - A missed reading keeps its place in the day, and adds nothing to any sum. Marking none changes nothing, and is never refused.
 - A gap is an unbroken run of missed readings, however many markings it took. A day has at most six, and the sixth can still be lengthened. If a marking would both open a seventh and pass 65,535 readings, it's refused because the day is full.
 - A day with no gap is sent in the same bytes as before there were gaps. Each packet of any other day lists all of its gaps, and a receiver from before then refuses it.
 - The smallest frame that a day can be sent in depends only on how many gaps it has, and not on its sums.
 - A packet is malformed if it has over six gaps, if one is empty or runs past the day's end, if they touch, overlap or are out of order, or if they leave no reading taken.
 - A curve's waves are timed to the whole day. Its fit, mismatch, bound and verdict are about the readings taken alone. No step begins at a missed time, so a step across a gap is at the first reading after it.
+- The sums can't show whether a level jumped or drifted across a gap. The search favors a step, and takes a wave only if it explains the sums better.
