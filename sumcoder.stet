@@ -8,6 +8,7 @@ import ./coder/check
 import ./coder/encoder
 import ./coder/gaps
 import ./coder/inbox as inboxes
+import ./coder/limits as limiting
 import ./coder/packet
 import ./coder/pattern
 import ./coder/recover as recovery
@@ -51,6 +52,8 @@ pub fn parse(bytes: [u8]) -> Packet fails BadPacket {
 }
 
 pub type Tolerance = check.Tolerance
+pub type Limits = limiting.Limits
+pub type CrossedLimits = limiting.CrossedLimits
 pub type Recovery = recovery.Recovery
 pub type Curve = recovery.Curve
 pub type Term = shapes.Term
@@ -61,8 +64,10 @@ pub type NothingToFit = recovery.NothingToFit
 
 // Fits a curve to the sums that have arrived. It's reliable only if the check sums show that its
 // root-mean-square error is within the tolerance. That error is over the readings taken, and
-// includes the sensor's own noise.
-pub fn recover(inbox: Inbox, tolerance: Tolerance) -> Recovery fails NothingToFit {
+// includes the sensor's own noise. A value beyond one of the limits is moved onto it before the
+// curve is checked.
+pub fn recover(inbox: Inbox, tolerance: Tolerance, limits: Limits = limiting.no_limits) -> Recovery
+    fails NothingToFit {
   claim same as recovery.recover
   claim terminates
   claim if succeeds {
@@ -80,7 +85,8 @@ pub fn recover(inbox: Inbox, tolerance: Tolerance) -> Recovery fails NothingToFi
     2 * result.curve().terms.size <= inboxes.arrived(inbox.sums, false).size
   }
 
-  // There's a value for each reading taken and for no other, and it's what the terms add up to.
+  // There's a value for each reading taken and for no other, and it's what the terms add up to,
+  // or else the limit that their total is beyond.
   claim if succeeds {
     inbox.heading is some(day)
       and result.curve().values.size == day.readings
@@ -88,7 +94,10 @@ pub fn recover(inbox: Inbox, tolerance: Tolerance) -> Recovery fails NothingToFi
         match slot {
           none => day.gaps.has(time)
           some(value) => not day.gaps.has(time)
-            and identical(value, recovery.total_at(result.curve().terms, time, day.readings))
+            and identical(
+              value,
+              limits.nearest(recovery.total_at(result.curve().terms, time, day.readings)),
+            )
         }
       }
   }
@@ -106,5 +115,5 @@ pub fn recover(inbox: Inbox, tolerance: Tolerance) -> Recovery fails NothingToFi
     shapes.steps_avoid(day.gaps, result.curve().terms)
   }
 
-  recovery.recover(inbox, tolerance)
+  recovery.recover(inbox, tolerance, limits)
 }

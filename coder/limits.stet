@@ -32,6 +32,8 @@ pub fn Limits.new(lowest: i16? = none, highest: i16? = none) -> Limits fails Cro
 
 // Moves each value that's beyond a limit onto it, and returns how many were moved.
 internal fn Limits.apply(self, edit values: [F64?]) -> Size {
+  claim identical(values, @limited(old values))
+
   var moved = 0
   for time in 0..values.size {
     if values[time] is some(value) and @passed_by(value) is some(limit) {
@@ -49,4 +51,14 @@ fn Limits.passed_by(self, value: F64) -> i16? {
   if @lowest is some(low) and value < F64(low) { return low }
   if @highest is some(high) and value > F64(high) { return high }
   none
+}
+
+// What a value should become.
+pub spec fn Limits.nearest(self, value: F64) -> F64 {
+  if @highest is some(high) and value > F64(high) { return F64(high) }
+  if @lowest is some(low) and value < F64(low) { F64(low) } else { value }
+}
+
+internal spec fn Limits.limited(self, values: [F64?]) -> [F64?] {
+  values.map(slot => if slot is some(value) { some(@nearest(value)) } else { none })
 }

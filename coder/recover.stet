@@ -5,19 +5,23 @@ import ../fit/shapes { Term }
 import ./check { Check, Doubt, Tolerance }
 import ./gaps { Gap }
 import ./inbox { Inbox, Sum, arrived }
+import ./limits { Limits, no_limits }
 import ./packet { Heading }
 import ./pattern { ReadingCount }
 
 pub data Curve {
   // An estimate of each of the day's readings, or none for one that was missed.
   values: List<F64?>,
-  // The level, waves and steps that add up to the values. They say nothing about a missed time.
+  // The level, waves and steps that add up to each value that wasn't moved. They say nothing about
+  // a missed time.
   terms: List<Term>,
   // The runs of missed readings, in order.
   gaps: List<Gap>,
   // How many readings weren't missed.
   taken: ReadingCount,
   check: Check,
+  // How many values were beyond a limit, and were moved onto it.
+  moved: Size = 0,
 }
 
 // A caller has to match on this to reach the curve, and so can't overlook the verdict.
@@ -36,12 +40,13 @@ NothingToFit is Shown {
   fn text(self) -> Text { "too few sums arrived to fit a curve" }
 }
 
-pub fn recover(inbox: Inbox, tolerance: Tolerance) -> Recovery fails NothingToFit {
-  // The curve is a function of the heading and the fitting sums that arrived, and of nothing else.
+pub fn recover(inbox: Inbox, tolerance: Tolerance, limits: Limits) -> Recovery fails NothingToFit {
+  // The curve is a function of the heading, the fitting sums that arrived and the limits, and of
+  // nothing else.
   claim succeeds == (inbox.heading is some(day) and not fit(day, inbox.fitting_sums()).is_empty())
   claim if succeeds and inbox.heading is some(day) {
     identical(result.curve().terms, fit(day, inbox.fitting_sums()))
-      and identical(result.curve().values, draw(result.curve().terms, day))
+      and identical(result.curve().values, limits.limited(draw(result.curve().terms, day)))
   }
 
   // The check is of the very values that are returned, and it alone decides the verdict.
@@ -64,7 +69,8 @@ pub fn recover(inbox: Inbox, tolerance: Tolerance) -> Recovery fails NothingToFi
   terms = fit(heading, inbox.fitting_sums())
   if terms.is_empty() { fail NothingToFit {} }
 
-  values = draw(terms, heading)
+  var values = draw(terms, heading)
+  moved = if limits == no_limits { 0 } else { limits.apply(edit values) }
   proof gaps.lengths_count_times(heading.gaps, values)
   prove heading.gaps.missed_until(heading.readings) == heading.gaps.missed()
   curve = Curve {
@@ -73,6 +79,7 @@ pub fn recover(inbox: Inbox, tolerance: Tolerance) -> Recovery fails NothingToFi
     gaps: heading.gaps.list(),
     taken: heading.taken(),
     check: check.measure(heading, inbox.check_sums(), values),
+    moved,
   }
 
   if curve.check.doubt(tolerance) is some(doubt) {

@@ -1,7 +1,7 @@
 import ../coder/helpers { gaps_of }
 import sumcoder {
-  BadPacket, DayFull, Doubt, EmptyDay, FrameTooSmall, Heading, Label, Misfit, NothingToFit,
-  TooManyGaps,
+  BadPacket, CrossedLimits, DayFull, Doubt, EmptyDay, FrameTooSmall, Heading, Label, Misfit,
+  NothingToFit, TooManyGaps,
 }
 
 test "each refusal explains itself" {
@@ -17,6 +17,8 @@ test "each refusal explains itself" {
   expect "{Misfit.other_label(Label { sensor: 7, day: 9 })}"
     == "the packet is for sensor 7 on day 9"
   expect "{Misfit.contradicts(5)}" == "sum 5 has already arrived with another value"
+  expect "{CrossedLimits { lowest: 1000, highest: 999 }}"
+    == "the lowest value, 1000, is above the highest, 999"
   expect "{NothingToFit {}}" == "too few sums arrived to fit a curve"
   expect "{Doubt.too_few_checks}" == "fewer than 8 check sums arrived"
 }
