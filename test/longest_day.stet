@@ -1,8 +1,8 @@
 // Runs the most readings and the most sums through the optimized code, with a packet lost. Each
-// day is tried whole, and with the most gaps.
+// day is tried whole, and with the most gaps, and then again within limits.
 
 import random
-import sumcoder { Encoder, Inbox, Label }
+import sumcoder { Encoder, Inbox, Label, Limits }
 import ../demo/vines { Kind }
 
 // Each is a first time and a length.
@@ -37,11 +37,25 @@ fn all_come_back(gaps: [(Int, Int)]) -> Bool {
       :unreliable(_, doubt) => kind is :loose_wire and doubt is :over_tolerance
     }
 
-    if not is_right {
+    if not (is_right and stays_within_limits(inbox, readings)) {
       Log.line("the longest day of {kind.title}, with {gaps.size} gaps, came back wrong")
       return false
     }
   }
 
   true
+}
+
+// The limits cut off the lowest and highest quarters of the readings, which the check has to see.
+fn stays_within_limits(inbox: Inbox, readings: [i16]) -> Bool {
+  sorted = readings.sorted()
+  (low, high) = (sorted[sorted.size / 4], sorted[3 * sorted.size / 4])
+  :unreliable(curve, :over_tolerance) =
+    sumcoder.recover(inbox, 15.0, Limits(low, high)) else return false
+  values = curve.values.filter_map(slot => slot)
+  values.size == curve.taken
+    and values.all(value => F64(low) <= value <= F64(high))
+    and curve.moved == values.count(value => value == F64(low) or value == F64(high))
+    and curve.check.error_bound is some(bound)
+    and vines.true_error(curve.values, readings) <= bound
 }

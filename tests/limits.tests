@@ -41,6 +41,12 @@ fn reliable(recovery: Recovery) -> Curve {
   curve
 }
 
+fn curve_of(recovery: Recovery) -> Curve {
+  match recovery {
+    :reliable(curve) | :unreliable(curve, _) => curve
+  }
+}
+
 fn values_of(curve: Curve) -> List<F64> { curve.values.filter_map(slot => slot) }
 
 test "a night's ripples below 0 become exactly 0, and nothing else changes" {
@@ -110,6 +116,28 @@ test "a missed time gets no value from a limit, and isn't counted" {
   for time, slot in curve.values {
     expect slot == if 600 <= time < 720 { none } else { some(501.0) }
   }
+}
+
+test "any limits on any day only clamp the curve that it has with none" (
+  first: i16,
+  later: [i16?; 11],
+  lowest: i16?,
+  highest: i16?,
+) {
+  // Twelve readings that begin with one that's taken can't have more than six gaps.
+  inbox = inbox_of([some(first)] + later[..])
+  low = lowest.map(limit => F64(limit)) else -F64.infinity()
+  high = highest.map(limit => F64(limit)) else F64.infinity()
+  limits = Limits(lowest, highest) catch CrossedLimits(_) {
+    expect low > high
+    return
+  }
+
+  (free, curve) = (curve_of(recover(inbox, 10.0)), curve_of(recover(inbox, 10.0, limits)))
+  expect low <= high and curve.values == free.values.map(slot => slot.map(v => v.clamp(low, high)))
+  expect curve.moved == values_of(free).count(value => not (low <= value <= high))
+  expect curve.terms == free.terms and curve.gaps == free.gaps and curve.taken == free.taken
+  if curve.moved == 0 { expect curve == free }
 }
 
 // This has to compile as it did before there were limits.
