@@ -4,6 +4,7 @@ import ./coder/check { Tolerance }
 import ./coder/inbox { Inbox, arrived }
 import ./coder/encoder { EmptyDay, Encoder, FrameTooSmall, signed_total }
 import ./coder/gaps
+import ./coder/limits { Limits }
 import ./coder/packet { Heading, Step, min_frame_size }
 import ./coder/pattern { Label, max_readings, max_sums }
 import ./sumcoder { parse, recover }
@@ -188,18 +189,24 @@ fn at_size<n>(label: Label, step: Step, batch: [i16], cut: Size, edit frame: [u8
 }
 
 // Two inboxes that differ only in their check sums, or in which of those arrived, give one curve.
-pub fn checks_never_shape_the_curve(a: Inbox, b: Inbox, tolerance: Tolerance) -> ProofOnly<Bool> {
+pub fn checks_never_shape_the_curve(
+  a: Inbox,
+  b: Inbox,
+  tolerance: Tolerance,
+  limits: Limits,
+) -> ProofOnly<Bool> {
   require a.heading == b.heading
   require every i in 0..max_sums { i % 4 == 3 or a.sums[i] == b.sums[i] }
   claim result
 
   proof same_fitting_sums(a.sums, b.sums)
-  first = some(recover(a, tolerance)) catch _ { none }
-  second = some(recover(b, tolerance)) catch _ { none }
+  first = some(recover(a, tolerance, limits)) catch _ { none }
+  second = some(recover(b, tolerance, limits)) catch _ { none }
   proof_only(
     match (first, second) {
       (some(x), some(y)) => identical(x.curve().values, y.curve().values)
         and identical(x.curve().terms, y.curve().terms)
+        and x.curve().moved == y.curve().moved
       (none, none) => true
       else => false
     }
@@ -211,4 +218,31 @@ proof fn same_fitting_sums(a: [Int?], b: [Int?]) {
   claim arrived(a, false) == arrived(b, false)
 
   if a.size > 0 { same_fitting_sums(a[..a.size - 1], b[..b.size - 1]) }
+}
+
+// Beside the curve that has no limits, one that has them differs only in the values that were
+// outside them, and counts just those. Limits never decide whether there's a curve.
+pub fn limits_move_only_outliers(
+  inbox: Inbox,
+  tolerance: Tolerance,
+  limits: Limits,
+) -> ProofOnly<Bool> {
+  claim result
+
+  without = some(recover(inbox, tolerance)) catch _ { none }
+  within = some(recover(inbox, tolerance, limits)) catch _ { none }
+  proof_only(
+    match (without, within) {
+      (some(free), some(kept)) => identical(kept.curve().terms, free.curve().terms)
+        and free.curve().moved == 0
+        and kept.curve().moved == limits.count_outside(free.curve().values)
+        and kept.curve().values.size == free.curve().values.size
+        and every time, slot in free.curve().values {
+          (slot is some(value) and limits.excludes(value))
+            or identical(kept.curve().values[time], slot)
+        }
+      (none, none) => true
+      else => false
+    }
+  )
 }

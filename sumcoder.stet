@@ -102,6 +102,13 @@ pub fn recover(inbox: Inbox, tolerance: Tolerance, limits: Limits = limiting.no_
       }
   }
 
+  // No value is outside the limits.
+  claim if succeeds {
+    every slot in result.curve().values {
+      if slot is some(value) { not limits.excludes(value) }
+    }
+  }
+
   // The gaps are the packets', and the readings that the check is averaged over are those with
   // values.
   claim if succeeds {

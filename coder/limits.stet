@@ -33,6 +33,7 @@ pub fn Limits.new(lowest: i16? = none, highest: i16? = none) -> Limits fails Cro
 // Moves each value that's beyond a limit onto it, and returns how many were moved.
 internal fn Limits.apply(self, edit values: [F64?]) -> Size {
   claim identical(values, @limited(old values))
+  claim result == @count_outside(old values)
 
   var moved = 0
   for time in 0..values.size {
@@ -61,4 +62,12 @@ pub spec fn Limits.nearest(self, value: F64) -> F64 {
 
 internal spec fn Limits.limited(self, values: [F64?]) -> [F64?] {
   values.map(slot => if slot is some(value) { some(@nearest(value)) } else { none })
+}
+
+pub spec fn Limits.excludes(self, value: F64) -> Bool {
+  (@lowest is some(low) and value < F64(low)) or (@highest is some(high) and value > F64(high))
+}
+
+pub spec fn Limits.count_outside(self, values: [F64?]) -> Int {
+  values.count(slot => slot is some(value) and @excludes(value))
 }

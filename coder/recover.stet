@@ -47,6 +47,7 @@ pub fn recover(inbox: Inbox, tolerance: Tolerance, limits: Limits) -> Recovery f
   claim if succeeds and inbox.heading is some(day) {
     identical(result.curve().terms, fit(day, inbox.fitting_sums()))
       and identical(result.curve().values, limits.limited(draw(result.curve().terms, day)))
+      and result.curve().moved == limits.count_outside(draw(result.curve().terms, day))
   }
 
   // The check is of the very values that are returned, and it alone decides the verdict.
