@@ -45,9 +45,10 @@ fn main() {
 | `encoder.send(edit frame, transmit)` | Passes each packet to `transmit`. The frame needs at least 20 bytes, and 4 more for each gap. Before anything goes out, it fails with `EmptyDay` if no reading was taken, or else with `FrameTooSmall`. |
 | `parse(bytes)` | Reads a packet. Its `heading.gaps.list()` has all of the day's gaps. An Inbox holds one sending, so with many sensors, or one that also sends partway through its day, keep one for each `packet.heading`. |
 | `inbox.accept(packet)` | Stores its sums. Packets may be lost, repeated or out of order. `inbox.missing()` counts the sums that are yet to arrive. |
-| `recover(inbox, tolerance)` | Returns `:reliable(curve)` or `:unreliable(curve, doubt)`. It fails if the sums give nothing to fit, as when fewer than two fitting sums arrived. |
+| `Limits(lowest, highest)` | The range to keep a curve within. Either can be left out, or be `none`. It fails with `CrossedLimits` if the lowest is above the highest. |
+| `recover(inbox, tolerance)` or `recover(inbox, tolerance, limits)` | Returns `:reliable(curve)` or `:unreliable(curve, doubt)`. It fails with `NothingToFit` if the sums give nothing to fit, as when fewer than two fitting sums arrived. |
 
-A curve has `values` for the whole day, each of which is `none` if that reading was missed. It also has the `terms` that they're mixed from, its `gaps` in order, each with a `start` and a `length`, the number of readings `taken`, and a `check`. `check.mismatch` is the root-mean-square error that the check sums measure, over the readings taken and in their units. `check.error_bound` adds a margin for chance and rounding. A curve is reliable if at least 8 check sums arrived, and that bound is within your tolerance.
+A curve has `values` for the whole day, each of which is `none` if that reading was missed. It also has the `terms` that they're mixed from, its `gaps` in order, each with a `start` and a `length`, the number of readings `taken`, the number of values that limits `moved`, and a `check`. `check.mismatch` is the root-mean-square error that the check sums measure, over the readings taken and in their units. `check.error_bound` adds a margin for chance and rounding. A curve is reliable if at least 8 check sums arrived, and that bound is within your tolerance.
 
 demo/main.stet draws six vines' days, one with a gap, sent over a lossy radio, and bench/main.stet times 500 vines. To see the demo, run `stet build demo/main.stet -o tmp/demo` and then tmp/demo. The packet format is at the top of coder/packet.stet.
 
@@ -65,6 +66,31 @@ Every time in the day needs either a reading or a marking, or the later ones lan
 So a frame of 51 bytes is enough for any day. Every packet lists all the gaps, which leaves less room for sums: in such frames, six gaps take about three times as many packets as none. Update the receiver before the sensors, since an older one refuses every packet of a day with gaps.
 
 The terms say nothing about a missed time, so don't use them to fill a gap. A change of level across a gap is a step at the first reading after it, unless a wave explains the readings on both sides better. Waves are timed to the whole day, so a short run of readings in a long day has only slow ones to choose from.
+
+## Keeping a curve within a probe's range
+A curve ripples around a flat stretch, so a light probe's can go below 0 at night, and a humidity probe's over 100% in fog. To stop that, give `recover` a lowest value, a highest or both. Each is a 16-bit whole number, in the readings' own units.
+
+```stet
+import orchard/sumcoder { Inbox, Limits }
+
+fn report_light(inbox: Inbox) {
+  // Or Limits(highest: 1000), or Limits(lowest: 0, highest: 1000).
+  limits = Limits(lowest: 0) catch e {
+    Log.line("bad limits: {e}")
+    return
+  }
+
+  match sumcoder.recover(inbox, 100.0, limits) {
+    :reliable(curve) => Console.print("{curve.moved} values were moved")
+    :unreliable(_, doubt) => Console.print("unreliable: {doubt}")
+  }
+}
+```
+
+- A value beyond a limit becomes exactly that limit, and `curve.moved` counts those. Every other value is just what it would be with no limits, and a missed time still has none.
+- The terms are the same as with no limits, so they don't add up to a value that was moved.
+- The check judges the values after they've been moved, so limits that cut off real readings can make a curve unreliable. Take them from what the probe can read, and don't try several until one passes.
+- The two limits may be equal. Crossed ones are refused as you make the `Limits`, so they never reach `recover`, whatever the inbox holds.
 
 ## Choosing the numbers
 - **Sums.** Allow about 10 for each wave that you expect and 16 for each step, and more if packets get lost. A spike or a pulse is two steps. With 32, one lost packet leaves too few to check. On the benchmark's made-up days, 64 sums recover over 97% and 96 recover all, apart from pure noise. It hasn't been tried on real sensors.
@@ -98,9 +124,11 @@ The proof is about the packets of one sending. An inbox can't tell apart two tha
 **From the inbox to the verdict**
 - The fit is given exactly the fitting sums that arrived, and the check exactly the check sums that arrived. Neither is given anything in place of a missing one.
 - Changing or losing check sums never changes the curve.
-- A curve has a value for each reading taken, which is what its terms add up to, and none at a missed time. It lists the packets' gaps, and `taken` is the number of its values that aren't `none`.
-- It has at most half as many terms as there are fitting sums, and no step begins at a missed time.
-- The mismatch is worked out from those very values, as the root mean square of their misses on the check sums, over √`taken`. The error bound adds half a step, over √`taken` too, and multiplies that by the margin for chance.
+- A curve has a value for each reading taken, which is what its terms add up to, or else the limit that their total is beyond. It has none at a missed time. It lists the packets' gaps, and `taken` is the number of its values that aren't `none`.
+- No value is below the lowest limit or above the highest. Limits never change a value that was within them, and `moved` counts exactly those that weren't. Limits change neither the terms nor whether there's a curve.
+- `Limits` are refused exactly when the lowest is above the highest, and never by a panic.
+- A curve has at most half as many terms as there are fitting sums, and no step begins at a missed time.
+- The mismatch is worked out from the very values that you're given, after any were moved, as the root mean square of their misses on the check sums, over √`taken`. The error bound adds half a step, over √`taken` too, and multiplies that by the margin for chance.
 - A curve is reliable exactly when at least 8 check sums arrived, and that bound is within your tolerance. The doubt says which of the two failed.
 - `recover` never runs forever. That it doesn't stall or panic is only tested.
 
@@ -109,6 +137,7 @@ The others are about the calls of `recover` that return, and about its floating-
 ## What's only tested
 - That the margin is right, that the mismatch and its bound measure the true error, and how often a bad curve passes. test/orchard.stet tries the bound on about 10,000 awkward days, half of them drawn with gaps.
 - That the search finds a good curve from the sums that it's given, at the rates above, and never one that explains them worse than a flat line does. Its arithmetic is compared with plain versions.
+- That every value is a finite number. Limits would leave a NaN as it is, and the check would fail it.
 - That the search leaves missed readings out and times its waves to the whole day, and that it finds a step after a gap.
 - That the shapes have the right values, and that no wave is faster than 24 cycles a day.
 - That the format is the one that sensors already send. tests/format.tests takes fixed readings to fixed bytes, and those bytes to a curve. The values come from a second implementation in Python, and not from a real sensor.
