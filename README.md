@@ -136,7 +136,7 @@ The others are about the calls of `recover` that return, and about its floating-
 
 ## What's only tested
 - That the margin is right, that the mismatch and its bound measure the true error, and how often a bad curve passes. test/orchard.stet tries the bound on about 10,000 awkward days, half of them drawn with gaps.
-- That the search finds a good curve from the sums that it's given, at the rates above, and never one that explains them worse than a flat line does. Its arithmetic is compared with plain versions.
+- That the search finds a good curve from the sums that it's given, at the rates above, and never one that explains them worse than a flat line does. Its arithmetic is compared with plain versions. The benchmark's rates are checked by `stet run slow/rates.stet`, which the gate doesn't run.
 - That every value is a finite number. Limits would leave a NaN as it is, and the check would fail it.
 - That the search leaves missed readings out and times its waves to the whole day, and that it finds a step after a gap.
 - That the shapes have the right values, and that no wave is faster than 24 cycles a day.

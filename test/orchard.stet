@@ -1,4 +1,4 @@
-// Runs thousands of days through the optimized code. It checks the rates that the README gives, and
+// Runs thousands of days through the optimized code. It checks the README's allowance of sums, and
 // that the error bound holds on days that the search wasn't made for.
 
 import cores
@@ -6,11 +6,11 @@ import random { Rng }
 import sumcoder { Encoder, Gap, Inbox, Label, NothingToFit, Term }
 import ../demo/vines { Kind }
 
-data Outcome { is_reliable: Bool, error: F64, bound: F64? }
+pub data Outcome { is_reliable: Bool, error: F64, bound: F64? }
 
-type Broken { rule: Text }
+pub data Broken { rule: Text }
 
-Broken is Shown {
+pub Broken is Shown {
   fn text(self) -> Text { @rule }
 }
 
@@ -46,7 +46,7 @@ fn awkward_gaps(size: Size, edit rng: Rng) -> List<Gap> {
     .filter(gap => gap.length < size)
 }
 
-fn outcome<n>(
+pub fn outcome<n>(
   label: Label,
   day: [i16],
   gaps: [Gap],
@@ -69,30 +69,6 @@ fn outcome<n>(
 
   error = vines.true_error(curve.values, day)
   Outcome { is_reliable: recovery is :reliable(_), error, bound: curve.check.error_bound }
-}
-
-// These are the benchmark's 500 days of a kind.
-fn count_reliable<n>(kind: Kind) -> Int {
-  var rng = random.new(1), reliable = 0
-  for sensor in 0..500 {
-    day = vines.day(kind, 1440, edit rng)
-    found = outcome<n>(Label { sensor: u16(sensor), day: 1 }, day, [], 32, () => false)
-    if not found.is_reliable { continue }
-    if not (found.error <= 20.0) { fail Broken { rule: "a bad curve of {kind.title} passed" } }
-    reliable += 1
-  }
-
-  reliable
-}
-
-fn check_rates(kind: Kind) {
-  (of_64, of_96) = (count_reliable<64>(kind), count_reliable<96>(kind))
-  is_right = if kind is :loose_wire { of_64 + of_96 == 0 } else { of_64 > 485 and of_96 == 500 }
-  if not is_right {
-    fail Broken {
-      rule: "of 500 days of {kind.title}, 64 sums passed {of_64} and 96 passed {of_96}",
-    }
-  }
 }
 
 // A two-hour outage mustn't cost a day its curve.
@@ -161,6 +137,5 @@ fn main() {
   _ = cores.map(Awkward.all, kind => check_bounds(kind, false))
   _ = cores.map(Awkward.all, kind => check_bounds(kind, true))
   _ = cores.map(Kind.all, kind => check_outages(kind))
-  _ = cores.map(Kind.all, kind => check_rates(kind))
   _ = cores.map([true, false], has_steps => check_allowance(has_steps))
 }
