@@ -105,34 +105,34 @@ fn report_light(inbox: Inbox) {
 On one core of a Xeon server, with 96 sums, encoding takes 8 ns a reading in large batches, and recovering 1,440 readings takes 3 to 4 ms. The longest day with 256 sums takes about 0.3 s, or over 1 s if it has dozens of steps.
 
 ## What's proved
-These hold for every input and all eight numbers of sums, of the calls that sumcoder.stet gives you.
+These rules are proved of the calls that sumcoder.stet gives you, for all eight numbers of sums. They hold for every input, apart from those that panic under "What's checked at run time" below.
 
 **On the sensor**
 - Starting a day, adding readings, marking missed ones and sending never use the heap, apart from what your `transmit` does.
 - The pattern follows the formula at the top of coder/pattern.stet, for every sensor, day, sum and time.
 - Each sum is exactly the signed total of its readings, with no overflow, and is the same however they're batched. A batch is refused only if the day has no room for it, and then changes nothing.
-- A marking moves the day on, puts just its own times in the gaps and changes no sum. It's refused exactly when the day has no room for it, or else when it would open a seventh gap. A refused marking changes nothing, and nor does one of none. Making an accepted one in two parts leaves the encoder just the same.
-- Sending is refused exactly when every reading was missed, or else when the frame is smaller than the table above says, and then nothing goes out.
+- A marking moves the day on, puts just its own times in the gaps and changes no sum. It's refused exactly when the day has no room for it, or else when it would open a seventh gap. A refused marking changes nothing, and nor does `miss(0)`. Splitting an accepted marking in two gives the same result.
+- With a frame of at least 20 bytes, sending is refused exactly when no reading was taken, or else when the frame is too small for the day's gaps, by the table above. Then nothing goes out. A frame of under 20 bytes is a panic, and not a refusal.
 
 **From the sensor to the inbox**
 - However a sending's packets are lost, repeated or reordered, each one that arrives is parsed and accepted. Each sum in the inbox is then within half a step of the encoder's, under the encoder's own label, step, count of readings and gaps. If no packet is lost, no sum is missing.
 - `parse` accepts exactly the bytes that fit the format, which rules out gaps that no sensor could have had. It refuses a packet that has any one byte damaged, is cut short or has bytes added at its end. No bytes can make `parse` or `accept` panic.
 - `accept` stores exactly its packet's sums. It refuses just those packets that have another label or disagree with earlier ones, and they change nothing. `missing` counts the sums that haven't arrived.
 
-The proof is about the packets of one sending. An inbox can't tell apart two that have the same label, step, counts and gaps, unless they disagree about a sum, so don't use a label for two days. Damage to several bytes can get past the checksum, about one time in four billion, and so can a forgery.
+These proofs are about the packets of one sending. An inbox can't tell apart two that have the same label, step, counts and gaps, unless they disagree about a sum, so don't use a label for two days. Damage to several bytes can get past the checksum, about one time in four billion, and so can a forgery.
 
 **From the inbox to the verdict**
-- The fit is given exactly the fitting sums that arrived, and the check exactly the check sums that arrived. Neither is given anything in place of a missing one.
-- Changing or losing check sums never changes the curve.
-- A curve has a value for each reading taken, which is what its terms add up to, or else the limit that their total is beyond. It has none at a missed time. It lists the packets' gaps, and `taken` is the number of its values that aren't `none`.
-- No value is below the lowest limit or above the highest. Limits never change a value that was within them, and `moved` counts exactly those that weren't. Limits change neither the terms nor whether there's a curve.
+- The fit is given exactly the fitting sums that arrived, and the check uses exactly the check sums that arrived. Nothing is put in place of a missing one. What the fit then does with its sums is only tested.
+- Changing or losing check sums never changes a curve's values or terms.
+- A curve has a value for each reading taken, and none at a missed time. Each value is what the terms add up to, unless a limit moved it. It lists the packets' gaps, and `taken` is the number of its values that aren't `none`.
+- No value is below the lowest limit or above the highest. One that was beyond a limit becomes exactly that limit, and `moved` counts just those. Every other value is unchanged. Limits change neither the terms nor whether there's a curve.
 - `Limits` are refused exactly when the lowest is above the highest, and never by a panic.
 - A curve has at most half as many terms as there are fitting sums, and no step begins at a missed time.
-- The mismatch is worked out from the very values that you're given, after any were moved, as the root mean square of their misses on the check sums, over √`taken`. The error bound adds half a step, over √`taken` too, and multiplies that by the margin for chance.
+- The check judges the very values that you're given, after any were moved. The mismatch is the root mean square of how far they miss the check sums, divided by √`taken`. The error bound is (mismatch + half a step / √`taken`) × the margin for chance.
 - A curve is reliable exactly when at least 8 check sums arrived, and that bound is within your tolerance. The doubt says which of the two failed.
 - `recover` never runs forever. That it doesn't stall or panic is only tested.
 
-The others are about the calls of `recover` that return, and about its floating-point arithmetic as it's written. They don't say that the margin is large enough, that a curve is found, or that it's any good.
+The rules about a curve apply whenever `recover` returns one, and their totals and formulas are in floating point. They don't say that a curve is found, that it's any good, or that the margin is large enough. So it isn't proved that a reliable curve is really within your tolerance.
 
 ## What's only tested
 - That the margin is right, that the mismatch and its bound measure the true error, and how often a bad curve passes. test/orchard.stet tries the bound on about 10,000 awkward days, half of them drawn with gaps.
@@ -147,4 +147,11 @@ The others are about the calls of `recover` that return, and about its floating-
 - That another sensor or day has unrelated signs.
 
 ## What's checked at run time
-The search's indexes are, and so are the limits on a step, a tolerance, a marking's count, which can't be negative, a frame's 20 bytes and a `Packet` or `Heading` that you build yourself. A call that breaks one panics, unless the compiler has refused it already.
+A call panics on any of these, unless the compiler has refused it already:
+- A step that isn't from 1 to 65,535.
+- A tolerance that's negative or isn't finite.
+- A negative count of missed readings.
+- A frame of under 20 bytes.
+- An impossible `Packet` or `Heading` that you build yourself.
+
+The search's own indexes are checked as it runs, too.
