@@ -26,7 +26,7 @@ The README or an earlier note admits each of these. I tried them, and they could
 - **An early sending shuts out the whole day** if the receiver keeps one inbox for each label, as the README's first example does. After a sending at noon, all five of the evening's packets were refused, and the curve was a reliable one of 720 readings.
 - **Two days under one label are mixed without a refusal.** With two packets from one day and the rest from another, 295 of 300 inboxes filled up. None was reliable, so both days were lost.
 - **A frame of under 20 bytes panics,** where one that's too small for the gaps fails with `FrameTooSmall`. That would stop a sensor whose radio lowers its frame size as the signal weakens.
-- **Terms can be huge.** About 1 in 1,500 of my random days had an amount above ten million, and one had 856 million, although its values were right to within 0.3. That would mislead anyone who reports a step's size.
+- **Terms can be huge.** About 1 in 1,500 of my random days had an amount above ten million, and one had 856 million, although its true error was only 0.2. That would mislead anyone who reports a step's size.
 - **One kind of caller did need an edit for limits,** against the ticket. A pattern that lists all five older fields of `Curve`, with no `..`, no longer compiles.
 
 ### What else I tried
