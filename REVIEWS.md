@@ -36,3 +36,33 @@ The README or an earlier note admits each of these. I tried them, and they could
 - Spikes and short pulses, which come back within the README's allowance.
 - The longest day with 256 sums and up to 100 steps or 60 waves. The slowest recovery took 3 s.
 - The README's two examples from another package, and passing `recover` as a function of two arguments, before and after limits were added.
+
+## 2027-01-09, a second review, at 43b2203
+Two more bugs, both on days with a gap. The first loses a day, which is marked unreliable. The second is small, and changes only which term explains a slight rise. The code is the same as in the review above, so its bugs stand, and its settings apply here too. The tolerance is 20 unless a case gives another.
+
+### Bugs
+**1. A day of a single wave can be lost when its first or last hours are missed.**
+- Input: sensor 1207 reads 2,000 + 1,000 × sin(2π(t − 7.5) / 64), rounded, at the times t from 0 to 959, and then calls `miss(480)`. There's no noise.
+- Right answer: a reliable curve of a level, `:sine(45)` and `:cosine(45)`. Those three explain every sum, and they're just what comes back when nothing is missed. Even as two waves, README.md allows them only 20 sums. Its warning that a short run has only slow waves doesn't apply, since this wave is on offer.
+- What it did: `:unreliable(_, :over_tolerance)`, with six other waves and two steps that the day doesn't have. The true error is 30.7, and one value is off by 233. Only 73 of 200 pass, or 70 with a step of 1, and 84 with 128 sums. All 200 pass with nothing missed, and so do the same 960 readings as a day of their own.
+- It depends sharply on the phase. With 7 or 8 in place of 7.5, 193 and 198 pass, and over many periods and phases, under 1 in 100 single waves were lost. Slower waves suffer too: with 2,000 + 1,000 × sin(2π(t − 30) / 240) and the last 360 missed, 118 of 1,000 sensors lose the day, and with none missed, none does.
+- Nine random waves that are each exactly one `Shape` pass 199 times in 200, but 161 times if the first 720 readings are missed. The README asks for no more sums on a day with gaps.
+
+**2. A wave can win across a gap although the step explains the sums better.**
+- Input: sensor 1207, with 32 sums, takes 180 readings of 2,000, misses one, and takes 107 of 2,004.
+- Right answer: a level and `:step(181)`. NOTES.md says that the search "favors a step, and takes a wave only if it explains the sums better", README.md says the same, and the ticket settles it so. The squares of what that step leaves of the fitting sums add up to 1,926.
+- What it did: a reliable curve of a level and `:cosine(1)`, which leaves 3,261. So a jump is reported as a drift over the whole day.
+- With the usual 96 sums and 1,440 readings, a noise of 3, times 660 to 779 missed and a rise of 5 across them, 32 of 200 get a wave that explains the sums worse than the step. With a rise of 10, three do, and with 20 or 250, none. In these cases the values stay within the tolerance.
+
+### For the owner to decide
+README.md or NOTES.md names the first two, and the third is at the edge of the README's advice.
+- **A reliable curve can lack a brief event.** Take a daily wave with a noise of 10, at the advised tolerance of 40, and make one reading 150 lower. All 200 curves are reliable, and none shows the dip. So a curve can't be used for a day's lowest or highest reading, as in watching for frost.
+- **A cycle of under an hour loses every day, and more sums don't help.** With 2,000 + 100 × sin(2πt / 55), none of 200 passes with 96 sums or with 256. Periods of 50 and 30 do the same. A fan or a mister could cycle that fast, and the README gives the limit only in passing, under "What's only tested".
+- **With 32 sums, rounding needs more than the advised `2 × step / √readings`.** At just that tolerance, 600 readings of 2,000 and then 840 of 2,250 pass for 96 of 200, though no true error is much over 0.2. It took up to 2.7 in place of the 2. With 64 or 96 sums, all pass.
+
+### What else I tried
+- 40,000 days of a few known waves and steps, with 24 to 2,880 readings and up to six gaps. They had amounts from 10 to 5,000, or steps within eight readings of each other. There was no panic, 19 were lost, and none passed wrongly.
+- Changing one thing at a time: the number of sums, the rounding step, a ramp's or a wave's height up to 30,000, a pulse's width, and a step at either end of the day. Also pairs of neighboring waves, with and without a gap, and days with fewer readings than sums.
+- 4,000 noisy days, to see whether a reliable curve invents a spike. None did.
+- 3,000 days that were each sent 40 times into one inbox, in dirty frames of different sizes, with half the packets lost. Each ended with the same sums as one sending in a frame of 70,000 bytes.
+- The package as another project uses it, through `stet add`: a `Map<Heading, Inbox>`, a sensor under `must not panic`, the ticket's cases 1 to 3, 5 and 6, and `Encoder<100>`, which doesn't compile. `stet release`, the demo and the benchmark ran too, and the benchmark gave the README's rates.
