@@ -77,6 +77,12 @@ pub fn recover(inbox: Inbox, tolerance: Tolerance, limits: Limits = limiting.no_
         and bound <= tolerance)
   }
 
+  // Whatever the check sums say, a reliable curve's values agree with the fitting sums.
+  claim if succeeds and result is :reliable(curve) {
+    inbox.heading is some(day)
+      and check.miss_of(day, inboxes.arrived(inbox.sums, false), curve.values) <= tolerance
+  }
+
   claim if succeeds {
     (result is :unreliable(_, :too_few_checks)) == (inboxes.arrived(inbox.sums, true).size < 8)
   }

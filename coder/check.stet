@@ -113,6 +113,11 @@ fn margin(checks: Size) -> F64 {
   (1.0 - variance - 2.576 * variance.sqrt()).pow(-1.5)
 }
 
+// The root mean square of what a curve misses some sums by, for each reading taken.
+pub spec fn miss_of(day: Heading, sums: [Sum], curve: [F64?]) -> F64 {
+  (squared_misses(day.label, sums, curve) / F64(sums.size) / F64(day.taken())).sqrt()
+}
+
 // The total of the squared differences between some sums and the curve's.
 spec fn squared_misses(label: Label, sums: [Sum], curve: [F64?]) -> F64 {
   last = sums.last() else return 0.0

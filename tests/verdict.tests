@@ -1,6 +1,9 @@
 // Curves that the check sums alone would let through.
 
-import sumcoder { Curve, Encoder, Inbox, Label, parse, recover }
+import random
+import sumcoder { Encoder, Heading, Inbox, Label, Limits, Packet, parse, recover }
+import ../coder/helpers { gaps_within }
+import ../coder/pattern
 import ../demo/vines { true_error }
 
 // With these sensors' patterns, the two spikes cancel in all eight check sums.
@@ -15,4 +18,51 @@ test "a day with two spikes isn't passed as a flat line" {
     :reliable(curve) => true_error(curve.values, readings) <= 20.0
     :unreliable(_, doubt) => doubt is :over_tolerance
   }
+}
+
+fn sum_of(label: Label, index: u8, values: [F64?]) -> F64 {
+  var total = 0.0
+  for time, slot in values {
+    value = slot else continue
+    total += if pattern.subtracts(label, index, u16(time)) { -value } else { value }
+  }
+
+  total
+}
+
+fn deliver(edit inbox: Inbox, heading: Heading, index: u8, sum: F64) {
+  code = i32(sum.round().to_int() else panic("it's small"))
+  inbox.accept(Packet { heading, first: index, codes: [code] })
+}
+
+// The check sums are forged from the curve itself, so they never show anything wrong with it.
+test "a curve passes only at a tolerance that covers what it misses the fitting sums by" (
+  label: Label,
+  pairs: List<(u8, u8)>,
+  has_limits: Bool,
+) {
+  heading = Heading { label, readings: 200, step: 1, sum_count: 64, gaps: gaps_within(200, pairs) }
+  var rng = random.new(label.sensor), inbox = Inbox.new(label)
+  day = List.filled_by(200, time => {
+    if heading.gaps.has(time) { none } else { some(F64(rng.between(1000, 3000))) }
+  })
+
+  fitting = rng.sample(List.filled_by(48, i => u8(i + i / 3)), rng.between(30, 48))
+  for index in fitting {
+    deliver(edit inbox, heading, index, sum_of(label, index, day))
+  }
+
+  limits = if has_limits { Limits(highest: 900) } else { Limits() }
+  :unreliable(curve, :too_few_checks) = recover(inbox, 0.0, limits) else panic("not doubted")
+  for index in 3..64 by 4 {
+    deliver(edit inbox, heading, u8(index), sum_of(label, u8(index), curve.values))
+  }
+
+  squares = fitting.sum(i => (sum_of(label, i, day) - sum_of(label, i, curve.values)).powi(2))
+  miss = (squares / F64(fitting.size * curve.taken)).sqrt()
+
+  // A day of a few readings can be fitted exactly, and then the check's own margin decides.
+  if miss < 10.0 { return }
+  expect recover(inbox, 0.999_999 * miss, limits) is :unreliable(_, :over_tolerance)
+  expect recover(inbox, 1.000_001 * miss, limits) is :reliable(_)
 }
