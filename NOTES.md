@@ -13,6 +13,7 @@ None.
 7. A missed reading is never taken for zero, or shown as a value, whichever packets are lost.
 8. No value of a curve is outside the limits that were given.
 9. A value that was within the limits is never changed by them.
+10. A curve that misses the fitting sums by more than the tolerance is never called reliable.
 
 ## Other rules
 - The caller gives a tolerance, in the readings' own units. A curve passes only if the check sums show its root-mean-square error to be within that, with a margin for their being few and rounded. The margin is for one check, made once the packets are in.

@@ -48,7 +48,7 @@ fn main() {
 | `Limits(lowest, highest)` | The range to keep a curve within. Either can be left out, or be `none`. It fails with `CrossedLimits` if the lowest is above the highest. |
 | `recover(inbox, tolerance)` or `recover(inbox, tolerance, limits)` | Returns `:reliable(curve)` or `:unreliable(curve, doubt)`. It fails with `NothingToFit` if the sums give nothing to fit, as when fewer than two fitting sums arrived. |
 
-A curve has `values` for the whole day, each of which is `none` if that reading was missed. It also has the `terms` that they're mixed from, its `gaps` in order, each with a `start` and a `length`, the number of readings `taken`, the number of values that limits `moved`, and a `check`. `check.mismatch` is the root-mean-square error that the check sums measure, over the readings taken and in their units. `check.error_bound` adds a margin for chance and rounding. A curve is reliable if at least 8 check sums arrived, and that bound is within your tolerance.
+A curve has `values` for the whole day, each of which is `none` if that reading was missed. It also has the `terms` that they're mixed from, its `gaps` in order, each with a `start` and a `length`, the number of readings `taken`, the number of values that limits `moved`, and a `check`. `check.mismatch` is the root-mean-square error that the check sums measure, over the readings taken and in their units. `check.error_bound` adds a margin for chance and rounding. A curve is reliable if at least 8 check sums arrived, that bound is within your tolerance, and so is what the curve misses the fitting sums by, measured just as the mismatch is. The doubt is `:too_few_checks` if the first of those fails, and otherwise `:over_tolerance`.
 
 demo/main.stet draws six vines' days, one with a gap, sent over a lossy radio, and bench/main.stet times 500 vines. To see the demo, run `stet build demo/main.stet -o tmp/demo` and then tmp/demo. The packet format is at the top of coder/packet.stet.
 
@@ -99,7 +99,8 @@ fn report_light(inbox: Inbox) {
 
 **The check is statistical.** A curve whose error is just over the tolerance passes up to about one time in 100, and a worse one usually less often.
 - That's for one call of `recover`. Calling it after each packet until it passes gives a bad curve many tries, and in one trial the bound then failed on 4 days in 100. So wait for all the packets that you expect.
-- It's an average over the readings taken, so a reliable curve can lack a brief spike. With only 8 check sums, two equal errors of any size cancel in all of them one time in 256.
+- It's an average over the readings taken, so a reliable curve can lack a brief spike.
+- With only 8 check sums, two equal errors of any size cancel in all of them one time in 256. Such a curve is still unreliable if it misses the fitting sums by more than the tolerance. But it was chosen to match those, so they understate its error, and the one in 100 above still stands. A very wrong curve has to get past both kinds of sum, which is rare but possible. With 32 sums, a day whose two spikes leave a flat line 5.6 times the tolerance off passed wrongly for none of 65,536 sensors.
 - It judges the `values`, and not the `terms`. Different mixes can add up to nearly the same curve, and some have large amounts that cancel. Long gaps make that likelier.
 
 On one core of a Xeon server, with 96 sums, encoding takes 8 ns a reading in large batches, and recovering 1,440 readings takes 3 to 4 ms. The longest day with 256 sums takes about 0.3 s, or over 1 s if it has dozens of steps.
@@ -129,7 +130,7 @@ These proofs are about the packets of one sending. An inbox can't tell apart two
 - `Limits` are refused exactly when the lowest is above the highest, and never by a panic.
 - A curve has at most half as many terms as there are fitting sums, and no step begins at a missed time.
 - The check judges the very values that you're given, after any were moved. The mismatch is the root mean square of how far they miss the check sums, divided by √`taken`. The error bound is (mismatch + half a step / √`taken`) × the margin for chance.
-- A curve is reliable exactly when at least 8 check sums arrived, and that bound is within your tolerance. The doubt says which of the two failed.
+- A curve is reliable exactly when at least 8 check sums arrived, that bound is within your tolerance, and so is the same root mean square for the fitting sums that arrived. The doubt is `:too_few_checks` exactly when fewer than 8 arrived.
 - `recover` never runs forever. That it doesn't stall or panic is only tested.
 
 The rules about a curve apply whenever `recover` returns one, and their totals and formulas are in floating point. They don't say that a curve is found, that it's any good, or that the margin is large enough. So it isn't proved that a reliable curve is really within your tolerance.

@@ -63,9 +63,9 @@ pub type Doubt = check.Doubt
 pub type NothingToFit = recovery.NothingToFit
 
 // Fits a curve to the sums that have arrived. It's reliable only if the check sums show that its
-// root-mean-square error is within the tolerance. That error is over the readings taken, and
-// includes the sensor's own noise. A value beyond one of the limits is moved onto it before the
-// curve is checked.
+// root-mean-square error is within the tolerance, and it misses the fitting sums by no more than
+// that. The error is over the readings taken, and includes the sensor's own noise. A value beyond
+// one of the limits is moved onto it before the curve is checked.
 pub fn recover(inbox: Inbox, tolerance: Tolerance, limits: Limits = limiting.no_limits) -> Recovery
     fails NothingToFit {
   claim same as recovery.recover
@@ -74,7 +74,10 @@ pub fn recover(inbox: Inbox, tolerance: Tolerance, limits: Limits = limiting.no_
     (result is :reliable(_))
       == (inboxes.arrived(inbox.sums, true).size >= 8
         and result.curve().check.error_bound is some(bound)
-        and bound <= tolerance)
+        and bound <= tolerance
+        and inbox.heading is some(day)
+        and check.miss_of(day, inboxes.arrived(inbox.sums, false), result.curve().values)
+          <= tolerance)
   }
 
   // Whatever the check sums say, a reliable curve's values agree with the fitting sums.

@@ -1,4 +1,4 @@
-// Judges a curve by the sums that were held out of its fit.
+// Judges a curve by the sums, and above all by those that were held out of its fit.
 //
 // Each sum gives every reading a random sign. So if the curve was found without seeing a sum, the
 // square of their difference is on average the curve's total squared error, whatever its shape.
@@ -44,12 +44,7 @@ internal fn measure(heading: Heading, checks: [Sum], curve: [F64?]) -> Check {
   // The mismatch is the root mean square of what the curve misses each sum by, for each reading
   // taken.
   claim if result.mismatch is some(measured) {
-    identical(
-      measured,
-      (
-        squared_misses(heading.label, checks, curve) / F64(checks.size) / F64(heading.taken())
-      ).sqrt(),
-    )
+    identical(measured, miss_of(heading, checks, curve))
   }
 
   // The bound allows for a whole half step of rounding in every sum, and then for chance.
@@ -62,14 +57,7 @@ internal fn measure(heading: Heading, checks: [Sum], curve: [F64?]) -> Check {
 
   if checks.is_empty() { return Check { sums: 0, mismatch: none, error_bound: none } }
 
-  var squares = 0.0
-  for done, sum in checks {
-    invariant identical(squares, squared_misses(heading.label, checks[..done], curve))
-
-    squares += (F64(sum.value) - predicted(heading, sum.index, curve)).powi(2)
-  }
-
-  mismatch = (squares / F64(checks.size) / F64(heading.taken())).sqrt()
+  mismatch = mismatch_with(heading, checks, curve)
   if checks.size < min_checks {
     return Check { sums: checks.size, mismatch, error_bound: none }
   }
@@ -79,7 +67,21 @@ internal fn measure(heading: Heading, checks: [Sum], curve: [F64?]) -> Check {
   Check { sums: checks.size, mismatch, error_bound: (mismatch + hidden) * margin(checks.size) }
 }
 
-// Returns why the curve can't be relied on, or none if it can.
+internal fn mismatch_with(heading: Heading, sums: [Sum], curve: [F64?]) -> F64 {
+  require curve.size == heading.readings
+  claim identical(result, miss_of(heading, sums, curve))
+
+  var squares = 0.0
+  for done, sum in sums {
+    invariant identical(squares, squared_misses(heading.label, sums[..done], curve))
+
+    squares += (F64(sum.value) - predicted(heading, sum.index, curve)).powi(2)
+  }
+
+  (squares / F64(sums.size) / F64(heading.taken())).sqrt()
+}
+
+// Returns why the check sums don't vouch for the curve, or none if they do.
 internal fn Check.doubt(self, tolerance: Tolerance) -> Doubt? {
   claim (result is none) == (@error_bound is some(limit) and limit <= tolerance)
   claim (result == :too_few_checks) == (@error_bound is none)

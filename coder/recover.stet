@@ -50,16 +50,17 @@ pub fn recover(inbox: Inbox, tolerance: Tolerance, limits: Limits) -> Recovery f
       and result.curve().moved == limits.count_outside(draw(result.curve().terms, day))
   }
 
-  // The check is of the very values that are returned, and it alone decides the verdict.
+  // The check is of the very values that are returned.
   claim if succeeds and inbox.heading is some(day) {
     identical(result.curve().check, check.measure(day, inbox.check_sums(), result.curve().values))
   }
 
-  claim if succeeds {
+  claim if succeeds and inbox.heading is some(day) {
     (result is :reliable(_))
       == (arrived(inbox.sums, true).size >= 8
         and result.curve().check.error_bound is some(bound)
-        and bound <= tolerance)
+        and bound <= tolerance
+        and check.miss_of(day, arrived(inbox.sums, false), result.curve().values) <= tolerance)
   }
 
   claim if succeeds {
@@ -83,10 +84,14 @@ pub fn recover(inbox: Inbox, tolerance: Tolerance, limits: Limits) -> Recovery f
     moved,
   }
 
-  if curve.check.doubt(tolerance) is some(doubt) {
-    :unreliable(curve, doubt)
-  } else {
+  if curve.check.doubt(tolerance) is some(doubt) { return :unreliable(curve, doubt) }
+
+  // The fitting sums flatter a curve, so they can't vouch for one. But they can show an error that
+  // happens to cancel in every check sum.
+  if check.mismatch_with(heading, inbox.fitting_sums(), curve.values) <= tolerance {
     :reliable(curve)
+  } else {
+    :unreliable(curve, :over_tolerance)
   }
 }
 
