@@ -52,6 +52,7 @@ pub fn outcome<n>(
   gaps: [Gap],
   step: sumcoder.Step,
   is_lost: fn() -> Bool,
+  tolerance: sumcoder.Tolerance = 20.0,
 ) -> Outcome {
   var encoder = Encoder<n>.new(label, step), inbox = Inbox.new(label), frame = [u8(0); 51]
   for gap in gaps {
@@ -62,7 +63,7 @@ pub fn outcome<n>(
   encoder.add(day[encoder.readings..])
   encoder.send(edit frame, bytes => if not is_lost() { inbox.accept(sumcoder.parse(bytes)) })
 
-  recovery = sumcoder.recover(inbox, 20.0)
+  recovery = sumcoder.recover(inbox, tolerance)
   curve = match recovery {
     :reliable(found) | :unreliable(found, _) => found
   }

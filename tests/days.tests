@@ -145,6 +145,19 @@ test "a few steps that the sums show exactly come back as just those steps" (see
   for start in starts { expect curve.terms.any(term => term.shape == :step(start)) }
 }
 
+test "a timer's six rises come back as just those steps" {
+  starts = [120, 360, 600, 840, 1080, 1320]
+  label = Label { sensor: 1207, day: 300 }
+  var encoder = Encoder<96>.new(label, 32), inbox = Inbox.new(label), frame = [u8(0); 51]
+  encoder.add(staircase([(0, 2000)] + starts.map(start => (start, 250)), 1440))
+  encoder.send(edit frame, bytes => inbox.accept(sumcoder.parse(bytes)))
+  :reliable(curve) = recover(inbox, 10.0) else panic("unreliable")
+  expect curve.terms.size == 7 and curve.terms[0].shape is :level
+  for start in starts {
+    expect curve.terms.any(term => term.shape == :step(start) and (term.amount - 250.0).abs() < 2.0)
+  }
+}
+
 test "an orchard's days come back, and the mismatch is near the true error" {
   readings = made_up(each(Kind.canopy, Kind.soil, Kind.sap), 1)
   :reliable(curve) = recover(inbox_of(packets_of(vine, readings)), 15.0) else panic("unreliable")
