@@ -1,5 +1,7 @@
 // Days of evenly spaced steps, as watering on a timer gives.
 
+import math { tau }
+import random { Rng }
 import sumcoder { SumCount }
 import ./trials { Day, count_passes, expect_at_least, rises }
 
@@ -16,7 +18,52 @@ fn check_day(what: Str, sums: SumCount, values: List<F64>) {
   expect_at_least(190, count_passes(sums, 200, _ => Day { values, tolerance: 10.0 }), what)
 }
 
+type Timer = rising | switching | short_spells
+
+// What the day does apart from its steps.
+type Ground = flat | drying | swinging
+
+// The day has some noise, and any even number of steps up to the most. If they aren't to be evenly
+// spaced, they're at random times.
+fn timer_day(timer: Timer, ground: Ground, most: Size, is_even: Bool, edit rng: Rng) -> Day {
+  count = 2 * rng.between(1, most / 2)
+  period = rng.between(1440 * 3 / 4, 1440) / count
+  var times = evenly(rng.between(1, period - 1), period, count)
+  if timer is :short_spells {
+    spell = rng.between(period / 5, period)
+    for i in 1..count by 2 { times[i] = times[i - 1] + spell }
+  }
+
+  if not is_even { times = times.map(_ => rng.between(1, 1439)) }
+  var values = if timer is :rising { rises(times) } else { switches(times) }
+  (cycles, phase) = (0.5 + 1.5 * rng.float(), rng.float())
+  for time in 0..1440 {
+    part = F64(time) / 1440.0
+    values[time] += 3.0 * rng.normal() + match ground {
+      :flat => 0.0
+      :drying => -250.0 * F64(count) * part
+      :swinging => 500.0 * (tau * (cycles * part + phase)).sin()
+    }
+  }
+
+  Day { values, tolerance: 20.0 }
+}
+
+// Spacing a day's steps evenly mustn't make it much likelier to be lost.
+fn check_timers(timer: Timer, ground: Ground, most: Size) {
+  sums = 16 * most + if ground is :flat { 0 } else { 64 }
+  uneven = count_passes(sums, 100, (edit rng) => timer_day(timer, ground, most, false, edit rng))
+  even = count_passes(sums, 100, (edit rng) => timer_day(timer, ground, most, true, edit rng))
+  expect_at_least(max(90, uneven - 4), even, "up to {most} steps, {timer.name}, {ground.name}")
+}
+
 fn main() {
+  for timer in Timer.all {
+    for ground in Ground.all {
+      for most in [6, 12] { check_timers(timer, ground, most) }
+    }
+  }
+
   check_day("six rises", 96, rises(evenly(120, 240, 6)))
   check_day("six switches", 96, switches(evenly(120, 240, 6)))
   check_day("five switches", 96, switches(evenly(240, 240, 5)))
