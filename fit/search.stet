@@ -16,6 +16,13 @@ import ./signs { Signs }
 // staircase for a smooth swing, which no single trade would undo.
 const head_starts = [0, 4, 12]
 
+// It then sketches the day twice, with steps and just this many slow waves to choose from. A few
+// waves explain most of a timer's evenly spaced steps, and then no one step is worth adding.
+const sketch_waves = [0, 8]
+
+// A sketch's trades have to save this much, or its steps would spend long shuffling along a slope.
+const sketch_saving = 0.5
+
 // A mix keeps growing this many times after it last got cheaper, since some shapes only help
 // together.
 const patience = 4
@@ -86,6 +93,14 @@ pub fn fit(heading: Heading, indexes: [SumIndex], values: [F64]) -> List<Term> {
     problem.prune(edit trial, edit best, edit gains)
   }
 
+  for waves in sketch_waves {
+    var trial = copy mix
+    problem.add_slowest(edit trial, waves)
+    offered = min(problem.catalog.first_wave() + waves, gains.size)
+    problem.grow(edit trial, edit best, edit gains[..offered], is_sketch: true)
+    problem.prune(edit trial, edit best, edit gains)
+  }
+
   best.terms
 }
 
@@ -98,8 +113,15 @@ fn Problem.add_slowest(self, edit mix: Mix, waves: Size) {
   }
 }
 
-// Adds the best shape or pulse again and again, until that has stopped paying.
-fn Problem.grow(self, edit mix: Mix, edit best: Answer, edit gains: [F64]) {
+// Adds the best shape or pulse again and again, until that has stopped paying. A sketch is rougher,
+// and gives up sooner.
+fn Problem.grow(
+  self,
+  edit mix: Mix,
+  edit best: Answer,
+  edit gains: [F64],
+  is_sketch: Bool = false,
+) {
   proved require @has_room_for(mix) and 2 * best.terms.size <= @sum_count
   claim @has_room_for(mix) and 2 * best.terms.size <= @sum_count
   claim if @catalog.has_steps_of((old best).terms) { @catalog.has_steps_of(best.terms) }
@@ -110,11 +132,23 @@ fn Problem.grow(self, edit mix: Mix, edit best: Answer, edit gains: [F64]) {
 
     offer = @best_offer(mix, none, edit gains) else break
     if not @add_pulse(edit mix, offer.cost + pulse_allowance) { mix.add(@catalog, offer.id) }
-    @trade(edit mix, edit gains)
+    @trade(edit mix, edit gains, if is_sketch { sketch_saving } else { least_saving })
 
     cost = @consider(mix, edit best)
-    if cost < lowest { (lowest, misses) = (cost, 0) } else { misses += 1 }
+    is_paying = cost < lowest and (not is_sketch or @may_catch_up(mix, best))
+    if is_paying { (lowest, misses) = (cost, 0) } else { misses += 1 }
   }
+}
+
+// Whether a sketch is near enough to the best mix to be of a timer's day. If it's of a smooth one,
+// it would go on gaining a little from each of dozens of steps, and still lose.
+//
+// With k of a timer's n steps, it misses by about 2n / k times as much as waves do. The sums can
+// show about one step for every 9 of them.
+fn Problem.may_catch_up(self, mix: Mix, best: Answer) -> Bool {
+  most_steps = F64(@sum_count) / 9.0
+  lag = 2.0 * most_steps / F64(mix.size())
+  @cost(mix.size(), mix.error() / lag.powi(2), @prices_of(mix)) < best.cost
 }
 
 // Drops the least useful member again and again, since later shapes make some early ones needless.
@@ -136,7 +170,7 @@ fn Problem.prune(self, edit mix: Mix, edit best: Answer, edit gains: [F64]) {
     is_hopeless = lowest > best.cost + hopeless
     if is_hopeless and lowest >= @cost(mix.size(), error, prices) { break }
     mix.remove(weakest)
-    if not is_hopeless { @trade(edit mix, edit gains) }
+    if not is_hopeless { @trade(edit mix, edit gains, least_saving) }
     _ = @consider(mix, edit best)
   }
 }
@@ -177,9 +211,9 @@ fn Problem.add_pulse(self, edit mix: Mix, limit: F64) -> Bool {
   mix.size() > size
 }
 
-// Replaces members with better shapes for as long as that lowers the cost. An early step is seldom
-// in quite the right place, since it was chosen while the rest of the day was unexplained.
-fn Problem.trade(self, edit mix: Mix, edit gains: [F64]) {
+// Replaces members with better shapes for as long as that saves enough. An early step is seldom in
+// quite the right place, since it was chosen while the rest of the day was unexplained.
+fn Problem.trade(self, edit mix: Mix, edit gains: [F64], enough: F64) {
   claim mix.size() == (old mix).size()
   claim Mix.add.calls.size <= 8 * mix.size()
 
@@ -192,7 +226,7 @@ fn Problem.trade(self, edit mix: Mix, edit gains: [F64]) {
     invariant Mix.add.calls.size + trades_left == trades_per_member * mix.size()
 
     if place == mix.size() { place = 1 }
-    if @best_offer(mix, place, edit gains) is some(offer) and offer.cost < cost - least_saving {
+    if @best_offer(mix, place, edit gains) is some(offer) and offer.cost < cost - enough {
       mix.remove(place)
       mix.add(@catalog, offer.id)
       (cost, settled, trades_left) = (offer.cost, 0, trades_left - 1)
@@ -202,7 +236,8 @@ fn Problem.trade(self, edit mix: Mix, edit gains: [F64]) {
   }
 }
 
-// Finds the best shape to add, or to put in place of a member. The gains are scratch space.
+// Finds the best shape to add, or to put in place of a member. The gains are scratch space, and
+// only the shapes that they have room for are on offer.
 fn Problem.best_offer(self, mix: Mix, leaving: Size?, edit gains: [F64]) -> Offer? {
   mix.gains(@catalog, leaving, edit gains)
   var size = mix.size() + 1, error = mix.error(), prices = @prices_of(mix)
@@ -216,7 +251,7 @@ fn Problem.best_offer(self, mix: Mix, leaving: Size?, edit gains: [F64]) -> Offe
   var best: Offer? = none
   for (from, to) in @ranges {
     var record = 0.0
-    for id in from..to {
+    for id in from..min(to, gains.size) {
       if gains[id] <= record { continue }
       record = gains[id]
       cost = @cost(size, error - record, prices + @price(id))
