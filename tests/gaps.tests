@@ -104,6 +104,18 @@ test "a wave with three gaps comes back whichever packet is lost" {
   expect curve.terms.any(term => term.shape == :sine(2) and (term.amount - 400.0).abs() < 1.0)
 }
 
+test "a wave comes back as just its own terms when the last eight hours are missed" {
+  readings = List.filled_by(1440, time => {
+    value = 2000.0 + 1000.0 * (tau * (F64(time) - 7.5) / 64.0).sin()
+    i16(value.round().to_int() else panic("it's small"))
+  })
+
+  gaps = [Gap { start: 960, length: 480 }]
+  :reliable(curve) = recover(inbox_of(sent(encoded(readings, gaps))), 20.0) else panic("unreliable")
+  expect curve.terms.sorted_by(term => term.amount).map(term => term.shape)
+    == [:cosine(45), :sine(45), :level]
+}
+
 test "a long gap doesn't make a curve look better than it is" {
   var encoder = Encoder<96>.new(vine, 32)
   encoder.add(List.filled_by(360, time => i16(if time % 2 == 0 { 2100 } else { 1900 })))

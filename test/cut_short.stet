@@ -1,0 +1,23 @@
+// Days of one wave whose first or last hours are missed, as after a late start or a flat battery.
+
+import math { tau }
+import sumcoder { Gap }
+import ./trials { Day, count_passes, expect_at_least }
+
+// The wave rises through its middle at the given time.
+fn wave_day(period: F64, rise: F64, gaps: [Gap]) -> Day {
+  values = List.filled_by(1440, time => 2000.0 + 1000.0 * (tau * (F64(time) - rise) / period).sin())
+  Day { values, tolerance: 20.0, gaps }
+}
+
+fn first(length: u16) -> Gap { Gap { start: 0, length } }
+
+fn last(length: u16) -> Gap { Gap { start: 1440 - length, length } }
+
+fn check_day(what: Str, day: Day) { expect_at_least(190, count_passes(96, 200, _ => day), what) }
+
+fn main() {
+  check_day("a fast wave that ends early", wave_day(64.0, 7.5, [last(480)]))
+  check_day("a fast wave that starts late", wave_day(64.0, 7.5, [first(480)]))
+  check_day("a slow wave that ends early", wave_day(240.0, 30.0, [last(360)]))
+}
