@@ -128,6 +128,22 @@ internal simd fn Mix.gains(self, catalog: Catalog, leaving: Size?, edit gains: [
   }
 }
 
+// Returns how far the error would fall if two shapes joined in turn, or none if either can't.
+internal fn Mix.pair_gain(self, catalog: Catalog, first: Size, second: Size) -> F64? {
+  if not @can_add(catalog, first) { return none }
+
+  // This becomes the dot product of what the members leave of each one's sums.
+  sums = catalog.sums(second)
+  var shared = dot(catalog.sums(first), sums)
+  for member in @members { shared -= member.overlaps[first] * dot(member.sums, sums) }
+
+  share = shared / @novelties[first]
+  novelty = @novelties[second] - share * shared
+  if not is_novel(novelty, catalog.energies[second]) { return none }
+  product = @products[second] - share * @products[first]
+  @products[first].powi(2) / @novelties[first] + product.powi(2) / novelty
+}
+
 inline fn gain(product: F64, novelty: F64, energy: F64) -> F64 {
   ratio = product * product / novelty
   if is_novel(novelty, energy) { ratio } else { 0.0 }

@@ -48,6 +48,22 @@ test "each prediction matches a fit from scratch, as shapes join and leave" (day
   }
 }
 
+test "a pair's gain matches a fit from scratch, unless one of them is a member" (day: u16) {
+  catalog = small_catalog(day)
+  var rng = random.new(day)
+  target = List.filled_by(24, _ => rng.normal())
+
+  // The fastest cosine is 0 at every reading, so its speed is left out.
+  ids = rng.sample(List.filled_by(catalog.size() - 2, id => Size(id)), 6)
+  var mix = Mix.new(catalog, target)
+  for id in ids[2..] { mix.add(catalog, id) }
+
+  gain = mix.pair_gain(catalog, ids[0], ids[1]) else panic("six shapes are independent")
+  expect (mix.error() - gain - plain_error(catalog, ids, target)).abs() < 1e-6
+  expect mix.pair_gain(catalog, ids[0], ids[2]) is none
+  expect mix.pair_gain(catalog, ids[2], ids[0]) is none
+}
+
 test "the amounts of an exact mix come back" {
   catalog = small_catalog(1)
   parts: List<(Size, F64)> = [(0, 30_000.0), (12, -2.5), (13, 4.0), (33, 0.125)]

@@ -101,6 +101,9 @@ pub fn fit(heading: Heading, indexes: [SumIndex], values: [F64]) -> List<Term> {
     problem.prune(edit trial, edit best, edit gains)
   }
 
+  problem.grow_in_pairs(edit mix, edit best)
+  problem.prune(edit mix, edit best, edit gains)
+
   best.terms
 }
 
@@ -149,6 +152,26 @@ fn Problem.may_catch_up(self, mix: Mix, best: Answer) -> Bool {
   most_steps = F64(@sum_count) / 9.0
   lag = 2.0 * most_steps / F64(mix.size())
   @cost(mix.size(), mix.error() / lag.powi(2), @prices_of(mix)) < best.cost
+}
+
+// Adds the cosine and sine of one speed together, for as long as some such pair pays. Across a gap,
+// a wave can look more like one of the next speed than like either of its own halves. Taken singly,
+// the wrong speed then gets in first, and no one trade replaces it.
+fn Problem.grow_in_pairs(self, edit mix: Mix, edit best: Answer) {
+  proved require @has_room_for(mix) and 2 * best.terms.size <= @sum_count
+  claim @has_room_for(mix) and 2 * best.terms.size <= @sum_count
+  claim if @catalog.has_steps_of((old best).terms) { @catalog.has_steps_of(best.terms) }
+
+  var cost = @consider(mix, edit best)
+  while mix.size() + 2 <= @most_terms() {
+    decreases @most_terms() - mix.size()
+
+    offer = @best_pair(mix) else break
+    if not (offer.cost < cost) { break }
+    mix.add(@catalog, offer.id)
+    mix.add(@catalog, offer.id + 1)
+    cost = @consider(mix, edit best)
+  }
 }
 
 // Drops the least useful member again and again, since later shapes make some early ones needless.
@@ -257,6 +280,19 @@ fn Problem.best_offer(self, mix: Mix, leaving: Size?, edit gains: [F64]) -> Offe
       cost = @cost(size, error - record, prices + @price(id))
       if best is not some(offer) or cost < offer.cost { best = Offer { id, cost } }
     }
+  }
+
+  best
+}
+
+// Finds the best speed of wave to add. The offer's id is its cosine's, and its sine's is the next.
+fn Problem.best_pair(self, mix: Mix) -> Offer? {
+  (error, prices) = (mix.error(), @prices_of(mix))
+  var best: Offer? = none
+  for id in @catalog.first_wave()..@catalog.size() by 2 {
+    gain = mix.pair_gain(@catalog, id, id + 1) else continue
+    cost = @cost(mix.size() + 2, error - gain, prices + @price(id) + @price(id + 1))
+    if best is not some(offer) or cost < offer.cost { best = Offer { id, cost } }
   }
 
   best
