@@ -82,6 +82,16 @@ test "a change of level across a long gap is a step too, and not a wave" {
   expect curve.terms.map(term => term.shape) == [:level, :step(taken + missed)]
 }
 
+test "a slight rise across one missed reading is a step, and not a drift" {
+  var encoder = Encoder<32>.new(vine, 32)
+  encoder.add(List.filled(180, i16(2000)))
+  encoder.miss(1)
+  encoder.add(List.filled(107, i16(2004)))
+  :reliable(curve) = recover(inbox_of(sent(encoder)), 20.0) else panic("unreliable")
+  expect curve.terms.map(term => term.shape) == [:level, :step(181)]
+  expect curve.terms.map(term => term.amount.to_fixed(1)) == ["2000.3", "3.5"]
+}
+
 test "a wave with three gaps comes back whichever packet is lost" {
   readings = List.filled_by(1440, time => {
     value = 2000.0 + 400.0 * (tau * (F64(time) + 0.5) / 1440.0).sin()
