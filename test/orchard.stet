@@ -38,7 +38,7 @@ fn awkward_day(kind: Awkward, edit rng: Rng) -> List<i16> {
 }
 
 // Returns up to six gaps of any lengths, which leave at least one reading.
-fn awkward_gaps(size: Size, edit rng: Rng) -> List<Gap> {
+pub fn awkward_gaps(size: Size, edit rng: Rng) -> List<Gap> {
   count = min(rng.between(1, 6), size / 2)
   edges = rng.sample(List.filled_by(size + 1, time => u16(time)), 2 * count).sorted()
   List

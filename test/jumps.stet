@@ -1,0 +1,111 @@
+// Checks that no curve keeps a wave where a step just after a gap would explain the fitting sums
+// better. Each such swap is fitted from scratch, with none of the search's code.
+
+import cores
+import math { dot, tau }
+import random { Rng }
+import sumcoder { Curve, Encoder, Gap, Inbox, Label, Shape, SumIndex }
+import ../coder/pattern
+import ./orchard { Broken, awkward_gaps }
+
+// Short gaps make a step dearest. One that's most of the day makes it most like a slow wave.
+fn drawn_gaps(size: Size, edit rng: Rng) -> List<Gap> {
+  (before, after) = (rng.between(1, size / 10), rng.between(1, size / 10))
+  match rng.below(3) {
+    0 => awkward_gaps(size, edit rng)
+    1 => awkward_gaps(size, edit rng).map(gap => Gap { ..gap, length: 1 })
+    else => [Gap { start: u16(before), length: u16(size - before - after) }]
+  }
+}
+
+// The day has a wave, some noise and a jump at each gap, any of which may be too slight to see.
+fn drawn_day(size: Size, gaps: [Gap], edit rng: Rng) -> List<i16> {
+  jumps = gaps.map(gap => (gap.end(), rng.normal() * F64(1 << rng.below(9))))
+  (height, noise) = (F64(rng.below(2) << rng.below(13)), F64(2 * rng.below(3)))
+  (cycles, phase) = (rng.float() * F64(1 << rng.below(5)), rng.float())
+  List.filled_by(size, time => {
+    wave = height * (tau * (cycles * F64(time) / F64(size) + phase)).sin()
+    level = 2000.0 + jumps.sum(((start, jump)) => if time >= start { jump } else { 0.0 })
+    i16((level + wave + noise * rng.normal()).round().to_int() else panic("it's finite"))
+  })
+}
+
+fn check_day<n>(sensor: u16) {
+  var rng = random.new(sensor)
+  size = rng.between(12, 1 << rng.between(4, 11))
+  gaps = drawn_gaps(size, edit rng)
+  day = drawn_day(size, gaps, edit rng)
+  label = Label { sensor, day: 300 }
+  var encoder = Encoder<n>.new(label, if rng.chance(0.5) { 1 } else { 32 })
+  for gap in gaps {
+    encoder.add(day[encoder.readings..gap.start])
+    encoder.miss(gap.length)
+  }
+
+  encoder.add(day[encoder.readings..])
+  var inbox = Inbox.new(label), frame = [u8(0); 51]
+  encoder.send(edit frame, bytes => inbox.accept(sumcoder.parse(bytes)))
+  match sumcoder.recover(inbox, 20.0) {
+    :reliable(curve) | :unreliable(curve, _) => check_waves(curve, inbox)
+  }
+}
+
+fn check_waves(curve: Curve, inbox: Inbox) {
+  rows = List
+    .filled_by(inbox.sums.size, row => SumIndex(row))
+    .filter(row => row % 4 != 3 and inbox.sums[row] is not none)
+  target = rows.map(row => F64(inbox.sums[row] else panic("it arrived")))
+  columns = curve.terms.map(term => sums_of(term.shape, curve, inbox.label, rows))
+  var misses = copy target
+  for place, term in curve.terms { subtract(edit misses, term.amount, columns[place]) }
+
+  for gap in curve.gaps {
+    step = sums_of(:step(gap.end()), curve, inbox.label, rows)
+    for place, term in curve.terms {
+      if term.shape is :level | :step(_) { continue }
+      var axes = List<List<F64>>()
+      for column in columns[..place] + columns[place + 1..] { axes.push(left_of(column, axes)) }
+
+      // If the other terms make up the step to within rounding error, it can't be given an amount.
+      novel = left_of(step, axes)
+      if dot(novel, novel) <= 1e-13 * (dot(step, step) + 1.0) { continue }
+      left = left_of(target, axes + [novel])
+      if dot(left, left) < dot(misses, misses) * (1.0 - 1e-6) - 1e-6 {
+        fail Broken { rule: "sensor {inbox.label.sensor} keeps {term.shape} across {gap}" }
+      }
+    }
+  }
+}
+
+fn sums_of(shape: Shape, curve: Curve, label: Label, rows: [SumIndex]) -> List<F64> {
+  var sums = List.filled(rows.size, 0.0)
+  for time, slot in curve.values {
+    if slot is none { continue }
+    value = shape.value(time, curve.values.size)
+    for i, row in rows {
+      sums[i] += if pattern.subtracts(label, row, u16(time)) { -value } else { value }
+    }
+  }
+
+  sums
+}
+
+// Gram-Schmidt, twice over. The axes are at right angles to each other.
+fn left_of(vector: [F64], axes: [List<F64>]) -> List<F64> {
+  var left = copy vector
+  for _ in 0..2 {
+    for axis in axes { subtract(edit left, dot(axis, left) / dot(axis, axis), axis) }
+  }
+
+  left
+}
+
+fn subtract(edit totals: [F64], amount: F64, values: [F64]) {
+  for i, value in values { totals[i] -= amount * value }
+}
+
+fn main() {
+  _ = cores.map(List.filled_by(30_000, sensor => u16(sensor)), sensor => {
+    if sensor % 2 == 0 { check_day<32>(sensor) } else { check_day<96>(sensor) }
+  })
+}
