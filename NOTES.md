@@ -35,4 +35,4 @@ None.
 - The smallest frame that a day can be sent in depends only on how many gaps it has, and not on its sums.
 - A packet is malformed if it has over six gaps, if one is empty or runs past the day's end, if they touch, overlap or are out of order, or if they leave no reading taken.
 - A curve's waves are timed to the whole day. Its fit, mismatch, bound and verdict are about the readings taken alone. No step begins at a missed time, so a step across a gap is at the first reading after it.
-- The sums can't show whether a level jumped or drifted across a gap. The search favors a step, and takes a wave only if it explains the sums better.
+- The sums can't show whether a level jumped or drifted across a gap. A curve never keeps a wave where the step just after a gap, in its place and with every amount fitted afresh, would miss the fitting sums by less. A step that the other terms make up to within one part in ten million doesn't count, since its amount would be rounding error.

@@ -65,7 +65,7 @@ Every time in the day needs either a reading or a marking, or the later ones lan
 
 So a frame of 51 bytes is enough for any day. Every packet lists all the gaps, which leaves less room for sums: in such frames, six gaps take about three times as many packets as none. Update the receiver before the sensors, since an older one refuses every packet of a day with gaps.
 
-The terms say nothing about a missed time, so don't use them to fill a gap. A change of level across a gap is a step at the first reading after it, unless a wave explains the readings on both sides better. Waves are timed to the whole day, so a short run of readings in a long day has only slow ones to choose from.
+The terms say nothing about a missed time, so don't use them to fill a gap. A change of level across a gap is a step at the first reading after it, unless a wave explains the fitting sums better: a curve never keeps a wave where that step, in its place, would do better. The one exception is a step that the curve's other terms already make up, to within rounding error. Waves are timed to the whole day, so a short run of readings in a long day has only slow ones to choose from.
 
 ## Keeping a curve within a probe's range
 A curve ripples around a flat stretch, so a light probe's can go below 0 at night, and a humidity probe's over 100% in fog. To stop that, give `recover` a lowest value, a highest or both. Each is a 16-bit whole number, in the readings' own units.
@@ -140,6 +140,7 @@ The rules about a curve apply whenever `recover` returns one, and their totals a
 - That the search finds a good curve from the sums that it's given, at the rates above, and never one that explains them worse than a flat line does. Its arithmetic is compared with plain versions. The benchmark's rates are checked by `stet run slow/rates.stet`, which the gate doesn't run.
 - That every value is a finite number. Limits would leave a NaN as it is, and the check would fail it.
 - That the search leaves missed readings out and times its waves to the whole day, and that it finds a step after a gap.
+- That no wave is kept where a step just after a gap would do better. test/jumps.stet tries that on 30,000 days.
 - That the shapes have the right values, and that no wave is faster than 24 cycles a day.
 - That the format is the one that sensors already send. tests/format.tests takes fixed readings to fixed bytes, and those bytes to a curve. The values come from a second implementation in Python, and not from a real sensor.
 - That a receiver from before there were gaps refuses a packet that has any. The test looks at the byte that it objects to.

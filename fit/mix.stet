@@ -10,6 +10,9 @@ import ./shapes { Catalog, Term }
 // would then cancel each other with huge amounts. Neighboring steps differ by at least 1 in 65,535.
 const least_novelty = 1e-7
 
+// Below this share, what's new of a shape can't be told from rounding error.
+const least_measurable = 1e-14
+
 type Member {
   id: Size,
   sums: List<F64>,
@@ -56,20 +59,12 @@ internal fn Mix.can_add(self, catalog: Catalog, id: Size) -> Bool {
   is_novel(@novelties[id], catalog.energies[id])
 }
 
-// Adds a shape as the last member. It needs can_add, or a gain above 0.
+// Adds a shape as the last member. It needs can_add, or a gain of any kind above 0.
 internal fn Mix.add(edit self, catalog: Catalog, id: Size) {
   claim @size() == (old self).size() + 1
 
   sums = catalog.sums(id)
-
-  // A second pass removes the rounding error of the first.
-  var novel = copy sums
-  for _ in 0..2 {
-    for member in @members {
-      add_scaled(edit novel, -dot(member.dual, novel), member.sums)
-    }
-  }
-
+  novel = @left_of(sums)
   novelty = dot(novel, novel)
   dual = novel.map(value => value / novelty)
   overlaps = catalog.products(dual)
@@ -144,6 +139,21 @@ internal fn Mix.pair_gain(self, catalog: Catalog, first: Size, second: Size) -> 
   @products[first].powi(2) / @novelties[first] + product.powi(2) / novelty
 }
 
+// Returns how far the error would fall if a shape took each member's place. Unlike the gains, these
+// allow a shape that the others nearly make up, so they're worked out afresh from its sums.
+internal fn Mix.swap_gains(self, catalog: Catalog, id: Size) -> List<F64> {
+  sums = catalog.sums(id)
+  novel = @left_of(sums)
+  List.filled_by(@size(), place => {
+    (amount, freed) = @share_of(place)
+    overlap = dot(@members[place].dual, sums)
+    novelty = dot(novel, novel) + overlap * overlap * freed
+    product = dot(novel, @residual) + amount * overlap * freed
+    is_measurable = novelty > least_measurable * (catalog.energies[id] + 1.0)
+    (if is_measurable { product * product / novelty } else { 0.0 }) - @loss(place)
+  })
+}
+
 inline fn gain(product: F64, novelty: F64, energy: F64) -> F64 {
   ratio = product * product / novelty
   if is_novel(novelty, energy) { ratio } else { 0.0 }
@@ -169,6 +179,17 @@ internal fn Mix.terms(self, catalog: Catalog) -> List<Term> {
     shape: catalog.shape(@id(place)),
     amount: amounts[place],
   })
+}
+
+// Returns what the members leave of some sums.
+fn Mix.left_of(self, sums: [F64]) -> List<F64> {
+  // A second pass removes the rounding error of the first.
+  var left = copy sums
+  for _ in 0..2 {
+    for member in @members { add_scaled(edit left, -dot(member.dual, left), member.sums) }
+  }
+
+  left
 }
 
 // Returns a member's amount, and the squared length of what the others leave of its sums.

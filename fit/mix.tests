@@ -64,6 +64,23 @@ test "a pair's gain matches a fit from scratch, unless one of them is a member" 
   expect mix.pair_gain(catalog, ids[2], ids[0]) is none
 }
 
+test "each swap's gain matches a fit from scratch" (day: u16) {
+  catalog = small_catalog(day)
+  var rng = random.new(day)
+  target = List.filled_by(24, _ => rng.normal())
+  var ids = rng.sample(List.filled_by(catalog.size() - 2, id => Size(id)), 6)
+  joiner = ids.remove(0)
+  var mix = Mix.new(catalog, target)
+  for id in ids { mix.add(catalog, id) }
+
+  for place, gain in mix.swap_gains(catalog, joiner) {
+    swapped = ids[..place] + [joiner] + ids[place + 1..]
+    expect (mix.error() - gain - plain_error(catalog, swapped, target)).abs() < 1e-6
+  }
+
+  expect mix.swap_gains(catalog, ids[0]).all(gain => gain < 1e-9)
+}
+
 test "the amounts of an exact mix come back" {
   catalog = small_catalog(1)
   parts: List<(Size, F64)> = [(0, 30_000.0), (12, -2.5), (13, 4.0), (33, 0.125)]

@@ -7,6 +7,7 @@
 
 import ../coder/packet { Heading }
 import ../coder/pattern { SumIndex }
+import ./jumps
 import ./mix { Mix }
 import ./pulse
 import ./shapes { Catalog, Term }
@@ -104,7 +105,7 @@ pub fn fit(heading: Heading, indexes: [SumIndex], values: [F64]) -> List<Term> {
   problem.grow_in_pairs(edit mix, edit best)
   problem.prune(edit mix, edit best, edit gains)
 
-  best.terms
+  jumps.favor(problem.catalog, values, best.terms)
 }
 
 // Leaves at least half of the mix's room for the search to fill.
@@ -340,11 +341,9 @@ fn price_list(catalog: Catalog) -> List<F64> {
 // Prices fall only at a step that follows a gap, and at the first wave.
 fn price_ranges(catalog: Catalog) -> List<(Size, Size)> {
   var ranges = List<(Size, Size)>(), from = 1
-  for id in 1..catalog.first_wave() {
-    if catalog.missed_before(id) > 0 {
-      ranges.push((from, id))
-      from = id
-    }
+  for id in catalog.steps_after_gaps() {
+    ranges.push((from, id))
+    from = id
   }
 
   ranges + [(from, catalog.first_wave()), (catalog.first_wave(), catalog.size())]

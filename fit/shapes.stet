@@ -106,6 +106,27 @@ internal fn Catalog.shape(self, id: Size) -> Shape {
   if wave % 2 == 0 { :cosine(1 + wave / 2) } else { :sine(1 + wave / 2) }
 }
 
+// Returns the id of a shape that's in the catalog.
+internal fn Catalog.id_of(self, shape: Shape) -> Size {
+  match shape {
+    :level => 0
+    :step(start) => @signs.times.partition_point(time => time < start)
+    :cosine(half_cycles) => @first_wave() + 2 * (half_cycles - 1)
+    :sine(half_cycles) => @first_wave() + 2 * (half_cycles - 1) + 1
+  }
+}
+
+// Returns the ids of the steps that begin just after a gap. One at the day's start has none, since
+// that step would be the level.
+internal fn Catalog.steps_after_gaps(self) -> List<Size> {
+  var ids = List<Size>()
+  for id in 1..@first_wave() {
+    if @missed_before(id) > 0 { ids.push(id) }
+  }
+
+  ids
+}
+
 // Returns how many readings were missed just before a step's first one.
 internal fn Catalog.missed_before(self, id: Size) -> Size {
   require 1 <= id < @first_wave()
