@@ -93,9 +93,19 @@ fn report_light(inbox: Inbox) {
 - The two limits may be equal. Crossed ones are refused as you make the `Limits`, so they never reach `recover`, whatever the inbox holds.
 
 ## Choosing the numbers
-- **Sums.** Allow about 10 for each wave that you expect and 16 for each step, and more if packets get lost. A spike or a pulse is two steps. With 32, one lost packet leaves too few to check. On the benchmark's made-up days, 64 sums recover over 97% and 96 recover all, apart from pure noise. It hasn't been tried on real sensors.
+With these, at least nine made-up days in ten come back reliable. None of it has been tried on real sensors.
+- **Sums.** Add up the following, and round up to a multiple of 32. If that's over 256, the day is too busy to count on.
+  - 64 for the first wave that you expect, and 32 for each other. So six waves take 224. A drift counts as a wave.
+  - 16 for each step. Add 8 for each if the day has waves too, and 8 if it has over 2,000 readings. So six steps take 96, or 160 on the longest day. A spike or a pulse is two steps.
+  - More if packets get lost. Take at least 64 if they do, or if the sensor has noise. With 32, one lost packet leaves too few to check.
 - **Step.** Rounding looks like noise of `step / √(12 × readings)` in each reading, so 32 is like 0.24 for 1,440 readings. Here and below, only those taken count. Doubling the step saves a bit on each sum.
-- **Tolerance.** The error includes the sensor's own noise, and the margin is 1.3 to 2.5 times, so allow at least four times that noise. Rounding needs up to about `2 × step / √readings` on top, which matters on a short day.
+- **Tolerance.** The error includes the sensor's own noise, and the margin is 1.3 to 2.5 times, so allow at least four times that noise. Rounding needs `3 × step / √readings` on top, which matters on a short day. Add a fiftieth of the tallest wave's height above its middle, since most waves are only matched roughly.
+
+**More sums don't help with everything.**
+- A cycle faster than 24 a day can't be recovered, however many sums are kept.
+- A timer's evenly spaced steps come back about as often as uneven ones, on a day that's otherwise flat, drifts, or swings up to twice. But more than four of them on top of a faster wave are often lost, even with 256 sums.
+
+Slow waves need fewer sums than this allows. On the benchmark's made-up days, 64 sums recover over 97% and 96 recover all, apart from pure noise.
 
 **The check is statistical.** A curve whose error is just over the tolerance passes up to about one time in 100, and a worse one usually less often.
 - That's for one call of `recover`. Calling it after each packet until it passes gives a bad curve many tries, and in one trial the bound then failed on 4 days in 100. So wait for all the packets that you expect.
@@ -137,7 +147,7 @@ The rules about a curve apply whenever `recover` returns one, and their totals a
 
 ## What's only tested
 - That the margin is right, that the mismatch and its bound measure the true error, and how often a bad curve passes. test/orchard.stet tries the bound on about 10,000 awkward days, half of them drawn with gaps.
-- That the search finds a good curve from the sums that it's given, at the rates above, and never one that explains them worse than a flat line does. Its arithmetic is compared with plain versions. The benchmark's rates are checked by `stet run slow/rates.stet`, which the gate doesn't run.
+- That the search finds a good curve from the sums that it's given, at the rates above, and never one that explains them worse than a flat line does. Its arithmetic is compared with plain versions. test/advice.stet follows the advice on the numbers. `stet run slow/long_advice.stet` does so on the longest day, and `stet run slow/rates.stet` checks the benchmark's rates. The gate runs neither of those two.
 - That every value is a finite number. Limits would leave a NaN as it is, and the check would fail it.
 - That the search leaves missed readings out and times its waves to the whole day, and that it finds a step after a gap.
 - That no wave is kept where a step just after a gap would do better. test/jumps.stet tries that on 30,000 days.

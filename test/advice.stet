@@ -4,15 +4,17 @@ import math { tau }
 import random { Rng }
 import ./trials { Day, count_passes, expect_at_least, rises }
 
-fn advised_sums(waves: Size, steps: Size, _readings: Size, _noise: F64 = 0.0) -> Int {
-  (10 * waves + 16 * steps).round_up(32)
+fn advised_sums(waves: Size, steps: Size, readings: Size, noise: F64 = 0.0) -> Int {
+  for_waves = if waves == 0 { 0 } else { 32 + 32 * waves }
+  per_step = 16 + 8 * Int(waves > 0) + 8 * Int(readings > 2000)
+  max((for_waves + per_step * steps).round_up(32), if noise > 0.0 { 64 } else { 32 })
 }
 
 // The rounding step is 32.
-fn rounding_allowance(readings: Size) -> F64 { 2.0 * 32.0 / F64(readings).sqrt() }
+fn rounding_allowance(readings: Size) -> F64 { 3.0 * 32.0 / F64(readings).sqrt() }
 
-fn advised_tolerance(readings: Size, noise: F64, _tallest_wave: F64) -> F64 {
-  4.0 * noise + rounding_allowance(readings)
+fn advised_tolerance(readings: Size, noise: F64, tallest_wave: F64) -> F64 {
+  4.0 * noise + rounding_allowance(readings) + tallest_wave / 50.0
 }
 
 data Wave { cycles: F64, phase: F64, height: F64 }

@@ -1,4 +1,4 @@
-// Runs thousands of days through the optimized code. It checks the README's allowance of sums, and
+// Runs thousands of days through the optimized code. It checks how many sums a shape needs, and
 // that the error bound holds on days that the search wasn't made for.
 
 import cores
@@ -86,7 +86,8 @@ fn check_outages(kind: Kind) {
   }
 }
 
-// The README allows 16 sums for each step, and 10 for each wave.
+// A step needs about 16 sums, and a wave that's exactly one shape about 10. advice.stet has the
+// README's allowance, which is for any wave.
 fn check_allowance(has_steps: Bool) {
   var rng = random.new(4), reliable = 0
   for sensor in 0..200 {
