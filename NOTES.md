@@ -1,7 +1,8 @@
 # Notes
 
 ## Open questions about the spec
-None.
+- Should the search go further for a timer that's on top of a fast wave? More than four evenly spaced steps on a wave of over two cycles a day are still often lost, where uneven ones aren't. The day is marked unreliable, and README.md warns of it.
+- Should the text of `:over_tolerance` mention the fitting sums? It names only the check sums, as it always has, although either kind can now raise it.
 
 ## Rules that must always hold
 1. The encoder's memory never grows, however many readings it takes or misses.

@@ -113,7 +113,7 @@ Slow waves need fewer sums than this allows. On the benchmark's made-up days, 64
 - With only 8 check sums, two equal errors of any size cancel in all of them one time in 256. Such a curve is still unreliable if it misses the fitting sums by more than the tolerance. But it was chosen to match those, so they understate its error, and the one in 100 above still stands. A very wrong curve has to get past both kinds of sum, which is rare but possible. With 32 sums, a day whose two spikes leave a flat line 5.6 times the tolerance off passed wrongly for none of 65,536 sensors.
 - It judges the `values`, and not the `terms`. Different mixes can add up to nearly the same curve, and some have large amounts that cancel. Long gaps make that likelier.
 
-On one core of a Xeon server, with 96 sums, encoding takes 8 ns a reading in large batches, and recovering 1,440 readings takes 3 to 4 ms. The longest day with 256 sums takes about 0.3 s, or over 1 s if it has dozens of steps.
+On one core of a Xeon server, with 96 sums, encoding takes 8 ns a reading in large batches, and recovering 1,440 readings takes about 5 ms. The longest day with 256 sums takes about 0.4 s, or a few seconds if it has dozens of steps.
 
 ## What's proved
 These rules are proved of the calls that sumcoder.stet gives you, for all eight numbers of sums. They hold for every input, apart from those that panic under "What's checked at run time" below.
@@ -147,7 +147,7 @@ The rules about a curve apply whenever `recover` returns one, and their totals a
 
 ## What's only tested
 - That the margin is right, that the mismatch and its bound measure the true error, and how often a bad curve passes. test/orchard.stet tries the bound on about 10,000 awkward days, half of them drawn with gaps.
-- That the search finds a good curve from the sums that it's given, at the rates above, and never one that explains them worse than a flat line does. Its arithmetic is compared with plain versions. test/advice.stet follows the advice on the numbers. `stet run slow/long_advice.stet` does so on the longest day, and `stet run slow/rates.stet` checks the benchmark's rates. The gate runs neither of those two.
+- That the search finds a good curve from the sums that it's given, at the rates above, and never one that explains them worse than a flat line does. Its arithmetic is compared with plain versions. test/timers.stet tries evenly spaced steps, and test/cut_short.stet a wave whose first or last hours are missed. test/advice.stet follows the advice on the numbers. `stet run slow/long_advice.stet` does so on the longest day, and `stet run slow/rates.stet` checks the benchmark's rates. The gate runs neither of those two.
 - That every value is a finite number. Limits would leave a NaN as it is, and the check would fail it.
 - That the search leaves missed readings out and times its waves to the whole day, and that it finds a step after a gap.
 - That no wave is kept where a step just after a gap would do better. test/jumps.stet tries that on 30,000 days.

@@ -3,7 +3,8 @@
 // More shapes always fit more closely, so mixes are compared by a cost: the length, in nats, of a
 // message that names the shapes, gives their amounts and then corrects the sums. That needs no
 // estimate of the sensor's noise, and no sums set aside to choose when to stop. The constants
-// were tuned on the benchmark's days. They affect how often a curve is found, and not its check.
+// were tuned on the benchmark's days and on timers'. They affect how often a curve is found, and
+// not its check.
 
 import ../coder/packet { Heading }
 import ../coder/pattern { SumIndex }
