@@ -147,10 +147,10 @@ The rules about a curve apply whenever `recover` returns one, and their totals a
 
 ## What's only tested
 - That the margin is right, that the mismatch and its bound measure the true error, and how often a bad curve passes. test/orchard.stet tries the bound on about 10,000 awkward days, half of them drawn with gaps.
-- That the search finds a good curve from the sums that it's given, at the rates above, and never one that explains them worse than a flat line does. Its arithmetic is compared with plain versions. test/timers.stet tries evenly spaced steps, and test/cut_short.stet a wave whose first or last hours are missed. test/advice.stet follows the advice on the numbers. `stet run slow/long_advice.stet` does so on the longest day, and `stet run slow/rates.stet` checks the benchmark's rates. The gate runs neither of those two.
+- That the search finds a good curve from the sums that it's given, at the rates above, and never one that explains them worse than a flat line does. Its arithmetic is compared with plain versions. test/timers.stet tries evenly spaced steps, and test/cut_short.stet a wave whose first or last hours are missed. test/advice.stet follows the advice on the numbers. slow/long_advice.stet does so on the longest day, slow/more_days.stet tries more timers and gaps, and slow/rates.stet checks the benchmark's rates. The gate doesn't run those three, and they're several times quicker if they're built with `stet build`.
 - That every value is a finite number. Limits would leave a NaN as it is, and the check would fail it.
 - That the search leaves missed readings out and times its waves to the whole day, and that it finds a step after a gap.
-- That no wave is kept where a step just after a gap would do better. test/jumps.stet tries that on 30,000 days.
+- That no wave is kept where a step just after a gap would do better. test/jumps.stet tries that on 10,000 days.
 - That the shapes have the right values, and that no wave is faster than 24 cycles a day.
 - That the format is the one that sensors already send. tests/format.tests takes fixed readings to fixed bytes, and those bytes to a curve. The values come from a second implementation in Python, and not from a real sensor.
 - That a receiver from before there were gaps refuses a packet that has any. The test looks at the byte that it objects to.

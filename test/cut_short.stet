@@ -18,24 +18,27 @@ fn check_day(what: Str, day: Day) { expect_at_least(190, count_passes(96, 200, _
 
 // Only a few phases are hard, and random ones would seldom meet them. So this draws from every
 // sixteenth of a turn, for each wave of a whole number of half cycles, and for those between.
-fn check_waves(gaps: [Gap]) {
-  passes = count_passes(96, 1000, (edit rng) => {
+fn check_waves(gaps: [Gap], days: Size) {
+  passes = count_passes(96, days, (edit rng) => {
     period = 2.0 * 1440.0 / (F64(rng.between(2, 96)) / 2.0)
     wave_day(period, period * F64(rng.below(16)) / 16.0 - 0.5, gaps)
   })
 
-  expect_at_least(998, passes, "one wave, with the gaps {gaps}")
+  expect_at_least(days - days / 500, passes, "one wave, with the gaps {gaps}")
+}
+
+pub fn check_each_gap(days: Size) {
+  for length in [u16(240), 360, 480, 720] {
+    check_waves([first(length)], days)
+    check_waves([last(length)], days)
+  }
+
+  check_waves([first(120), last(360)], days)
+  check_waves([Gap { start: 200, length: 480 }], days)
 }
 
 fn main() {
-  for length in [u16(240), 360, 480, 720] {
-    check_waves([first(length)])
-    check_waves([last(length)])
-  }
-
-  check_waves([first(120), last(360)])
-  check_waves([Gap { start: 200, length: 480 }])
-
+  check_each_gap(250)
   check_day("a fast wave that ends early", wave_day(64.0, 7.5, [last(480)]))
   check_day("a fast wave that starts late", wave_day(64.0, 7.5, [first(480)]))
   check_day("a slow wave that ends early", wave_day(240.0, 30.0, [last(360)]))

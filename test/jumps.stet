@@ -104,8 +104,10 @@ fn subtract(edit totals: [F64], amount: F64, values: [F64]) {
   for i, value in values { totals[i] -= amount * value }
 }
 
-fn main() {
-  _ = cores.map(List.filled_by(30_000, sensor => u16(sensor)), sensor => {
+pub fn check_days(days: Size) {
+  _ = cores.map(List.filled_by(days, sensor => u16(sensor)), sensor => {
     if sensor % 2 == 0 { check_day<32>(sensor) } else { check_day<96>(sensor) }
   })
 }
+
+fn main() { check_days(10_000) }

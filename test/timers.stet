@@ -57,13 +57,14 @@ fn check_timers(timer: Timer, ground: Ground, most: Size) {
   expect_at_least(max(90, uneven - 4), even, "up to {most} steps, {timer.name}, {ground.name}")
 }
 
-fn main() {
+pub fn check_each_timer(most: Size) {
   for timer in Timer.all {
-    for ground in Ground.all {
-      for most in [6, 12] { check_timers(timer, ground, most) }
-    }
+    for ground in Ground.all { check_timers(timer, ground, most) }
   }
+}
 
+fn main() {
+  check_each_timer(6)
   check_day("six rises", 96, rises(evenly(120, 240, 6)))
   check_day("six switches", 96, switches(evenly(120, 240, 6)))
   check_day("five switches", 96, switches(evenly(240, 240, 5)))

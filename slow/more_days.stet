@@ -1,0 +1,11 @@
+// Runs the drawn days of timers and gaps at sizes that would take too long in the gate.
+
+import ../test/cut_short
+import ../test/jumps
+import ../test/timers
+
+fn main() {
+  timers.check_each_timer(12)
+  cut_short.check_each_gap(1000)
+  jumps.check_days(30_000)
+}
