@@ -1,5 +1,5 @@
 # sumcoder
-Compressed sensing for sensors that can't hold a day's readings. The sensor adds or subtracts each reading into a few running sums, by a seeded pattern, and at the day's end rounds and sends them. The receiver searches for a small mix of waves and steps that explains three quarters of those sums, and checks it against the rest.
+Compressed sensing for sensors that can't hold a day's readings. The sensor adds or subtracts each reading into a few running sums, by a seeded pattern, and at the day's end rounds and sends them. The receiver searches for a small mix of waves and steps that explains three quarters of those sums, and checks it against the rest, which are every fourth one.
 
 With 96 sums, a day of 1,440 readings (2,880 bytes) takes about 440 bytes of the sensor's memory and 250 on the air.
 
@@ -48,14 +48,14 @@ fn main() {
 | `Limits(lowest, highest)` | The range to keep a curve within. Either can be left out, or be `none`. It fails with `CrossedLimits` if the lowest is above the highest. |
 | `recover(inbox, tolerance)` or `recover(inbox, tolerance, limits)` | Returns `:reliable(curve)` or `:unreliable(curve, doubt)`. It fails with `NothingToFit` if the sums give nothing to fit, as when fewer than two fitting sums arrived. |
 
-A curve has `values` for the whole day, each of which is `none` if that reading was missed. It also has the `terms` that they're mixed from, its `gaps` in order, each with a `start` and a `length`, the number of readings `taken`, the number of values that limits `moved`, and a `check`. `check.mismatch` is the root-mean-square error that the check sums measure, over the readings taken and in their units. `check.error_bound` adds a margin for chance and rounding. A curve is reliable if at least 8 check sums arrived, that bound is within your tolerance, and so is what the curve misses the fitting sums by, measured just as the mismatch is. The doubt is `:too_few_checks` if the first of those fails, and otherwise `:over_tolerance`.
+A curve has `values` for the whole day, each of which is `none` if that reading was missed. It also has the `terms` that they're mixed from, its `gaps` in order, each with a `start` and a `length`, the number of readings `taken`, the number of values that limits `moved`, and a `check`. `check.mismatch` is the root-mean-square error that the check sums measure, over the readings taken and in their units. `check.error_bound` adds a margin for chance and rounding. A curve is reliable if at least 8 check sums arrived, that bound is within your tolerance, and so is what the curve misses the fitting sums by, measured just as the mismatch is. The doubt is `:too_few_checks` if the first of those fails, and otherwise `:over_tolerance`. So either kind of sum can raise that, although its text names only the check sums.
 
 demo/main.stet draws six vines' days, one with a gap, sent over a lossy radio, and bench/main.stet times 500 vines. To see the demo, run `stet build demo/main.stet -o tmp/demo` and then tmp/demo. The packet format is at the top of coder/packet.stet.
 
 ## Missed readings
 Every time in the day needs either a reading or a marking, or the later ones land at the wrong times.
 - **Mark a gap** when the true value could move by more than you'd tolerate, as when a probe is unplugged or a sensor starts late. A repeated reading looks just like a measured one, so the curve would show invented hours and still be called reliable.
-- **Repeat the last reading** when just one or two are dropped, and the value can hardly have moved. A gap is an unbroken run of missed readings, and a day has only six, so keep them for real outages.
+- **Repeat the last reading** when just one or two are dropped, and the value can hardly have moved. A gap is an unbroken run of missed readings, and a day has only six, so keep them for real outages. The sixth can still be lengthened.
 - **If a seventh is refused,** the day hasn't moved on. Repeat the last reading if the outage is brief. Otherwise send the day as it stands, and start another under a label that hasn't been used.
 
 | Gaps | 0 | 1 | 2 | 3 | 4 | 5 | 6 |
