@@ -5,6 +5,7 @@ import random
 import sumcoder { Curve, Encoder, Heading, Inbox, Label, NothingToFit, Packet, Step, recover }
 import ../coder/helpers { gaps_within }
 import ../coder/pattern
+import ../support/journey { curve_of }
 
 const vine = Label { sensor: 7, day: 100 }
 
@@ -15,10 +16,7 @@ fn sound_curve(heading: Heading, codes: Map<u8, i32>) -> Curve? {
     inbox.accept(Packet { heading, first: index, codes: [code] })
   }
 
-  curve = match recover(inbox, 15.0) catch NothingToFit(_) { return none } {
-    :reliable(found) | :unreliable(found, _) => found
-  }
-
+  curve = curve_of(recover(inbox, 15.0) catch NothingToFit(_) { return none })
   expect 2 * curve.terms.size <= codes.count((index, _) => index % 4 != 3)
   for time, slot in curve.values {
     expect if slot is some(value) {

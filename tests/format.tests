@@ -3,7 +3,8 @@
 // those sensors can't be read any more.
 
 import codec
-import sumcoder { Encoder, Heading, Inbox, Label }
+import sumcoder { Encoder, Heading, Label, recover }
+import ../support/journey { Sensor, parsed, reliable, sent }
 
 const vine = Label { sensor: 1207, day: 300 }
 
@@ -38,16 +39,14 @@ const longest_day_packets: List<Text> = [
   "feff409cffffffff08f5ff09465ae8a654c48517fd50f19f0685462222",
 ]
 
-fn sent<n>(encoder: Encoder<n>, frame_size: Size) -> List<Text> {
-  var frame = List.filled(frame_size, u8(0)), packets = List<Text>()
-  encoder.send(edit frame, bytes => packets.push(codec.hex(bytes)))
-  packets
+fn hex_sent<n>(encoder: Encoder<n>, frame_size: Size) -> List<Text> {
+  sent(encoder, frame_size).map(bytes => codec.hex(bytes))
 }
 
 test "fixed readings give fixed packets" {
   var encoder = Encoder<64>.new(vine, 10)
   encoder.add(short_day)
-  expect sent(encoder, 51) == short_day_packets
+  expect hex_sent(encoder, 51) == short_day_packets
 }
 
 test "a marking of none between batches changes no byte" {
@@ -58,7 +57,7 @@ test "a marking of none between batches changes no byte" {
     encoder.miss(0)
   }
 
-  expect sent(encoder, 51) == short_day_packets
+  expect hex_sent(encoder, 51) == short_day_packets
 }
 
 test "fixed readings and gaps give fixed packets" {
@@ -68,26 +67,23 @@ test "fixed readings and gaps give fixed packets" {
   encoder.miss(300)
   encoder.add(short_day[10..])
   encoder.miss(1)
-  expect sent(encoder, 51) == broken_day_packets
+  expect hex_sent(encoder, 51) == broken_day_packets
 }
 
 test "the most readings, sums and step give fixed packets" {
   var encoder = Encoder<256>.new(Label { sensor: 65_534, day: 40_000 }, 65_535)
   encoder.add(List.filled_by(65_535, time => i16(time * 40_503 % 65_536 - 32_768)))
   if each(false, true) { encoder.miss(0) }
-  expect sent(encoder, 56) == longest_day_packets
+  expect hex_sent(encoder, 56) == longest_day_packets
 }
 
 test "fixed packets give back their day" {
-  var inbox = Inbox.new(vine)
-  for hex in short_day_packets {
-    inbox.accept(sumcoder.parse(codec.from_hex(hex) else panic("it's hex")))
-  }
-
+  frames = short_day_packets.map(hex => codec.from_hex(hex) else panic("it's hex"))
+  inbox = Sensor { label: vine }.inbox_of(parsed(frames))
   expect inbox.heading == Heading { label: vine, readings: 24, step: 10, sum_count: 64 }
   expect inbox.missing() == 0
 
-  :reliable(curve) = sumcoder.recover(inbox, 4.0) else panic("unreliable")
+  curve = reliable(recover(inbox, 4.0))
   terms = curve.terms.sorted_by(term => term.amount)
   expect terms.map(term => term.shape) == [:step(9), :sine(2), :level]
 

@@ -1,36 +1,12 @@
 // Days with missed readings, from the sensor to the curve, through the calls that a user has.
 
 import math { tau }
-import sumcoder {
-  Curve, DayFull, EmptyDay, Encoder, Gap, Inbox, Label, TooManyGaps, parse, recover,
-}
+import sumcoder { Curve, DayFull, EmptyDay, Encoder, Gap, TooManyGaps, parse, recover }
 import ../demo/vines { true_error }
+import ../support/days { rounded_day }
+import ../support/journey { Sensor, parsed, reliable, sent }
 
-const vine = Label { sensor: 1207, day: 300 }
-
-fn sent<n>(encoder: Encoder<n>) -> List<List<u8>> {
-  var frame = [u8(0); 51], packets = List<List<u8>>()
-  encoder.send(edit frame, bytes => packets.push(copy bytes))
-  packets
-}
-
-fn inbox_of(packets: [List<u8>]) -> Inbox {
-  var inbox = Inbox.new(vine)
-  for bytes in packets { inbox.accept(parse(bytes)) }
-  inbox
-}
-
-// Takes the readings, apart from those in the gaps.
-fn encoded(readings: [i16], gaps: [Gap]) -> Encoder<96> {
-  var encoder = Encoder<96>.new(vine, 32)
-  for gap in gaps {
-    encoder.add(readings[encoder.readings..gap.start])
-    encoder.miss(gap.length)
-  }
-
-  encoder.add(readings[encoder.readings..])
-  encoder
-}
+const vine = Sensor {}
 
 fn times_with_no_value(curve: Curve) -> List<Int> {
   List.filled_by(curve.values.size, time => time).filter(time => curve.values[time] is none)
@@ -41,7 +17,7 @@ fn times_in(gaps: [Gap]) -> List<Int> {
 }
 
 test "missed readings keep their places, however they're marked" {
-  var whole = Encoder<32>.new(vine, 32)
+  var whole = Encoder<32>.new(vine.label, 32)
   whole.add([100, 200])
   var parts = copy whole
   whole.miss(2)
@@ -61,7 +37,7 @@ test "missed readings keep their places, however they're marked" {
 test "a change of level across a gap is a step at the first reading after it" {
   readings = List.filled(720, i16(2000)) + List.filled(720, i16(2250))
   gaps = [Gap { start: 600, length: 120 }]
-  :reliable(curve) = recover(inbox_of(sent(encoded(readings, gaps))), 10.0) else panic("unreliable")
+  curve = reliable(recover(vine.deliver(readings, gaps), 10.0))
   expect curve.taken == 1320 and curve.gaps == gaps and curve.values.size == 1440
   expect times_with_no_value(curve) == times_in(gaps)
   for time, slot in curve.values {
@@ -78,65 +54,55 @@ test "a change of level across a long gap is a step too, and not a wave" {
   (taken, missed) = each((20, 1400), (60, 1320), (100, 5000))
   readings = List.filled(taken + missed, i16(2000)) + List.filled(taken, i16(2250))
   gaps = [Gap { start: u16(taken), length: u16(missed) }]
-  :reliable(curve) = recover(inbox_of(sent(encoded(readings, gaps))), 10.0) else panic("unreliable")
+  curve = reliable(recover(vine.deliver(readings, gaps), 10.0))
   expect curve.terms.map(term => term.shape) == [:level, :step(taken + missed)]
 }
 
 test "a slight rise across one missed reading is a step, and not a drift" {
-  var encoder = Encoder<32>.new(vine, 32)
-  encoder.add(List.filled(180, i16(2000)))
-  encoder.miss(1)
-  encoder.add(List.filled(107, i16(2004)))
-  :reliable(curve) = recover(inbox_of(sent(encoder)), 20.0) else panic("unreliable")
+  readings = List.filled(181, i16(2000)) + List.filled(107, i16(2004))
+  inbox = Sensor { sums: 32 }.deliver(readings, [Gap { start: 180, length: 1 }])
+  curve = reliable(recover(inbox, 20.0))
   expect curve.terms.map(term => term.shape) == [:level, :step(181)]
   expect curve.terms.map(term => term.amount.to_fixed(1)) == ["2000.3", "3.5"]
 }
 
 test "a wave with three gaps comes back whichever packet is lost" {
-  readings = List.filled_by(1440, time => {
-    value = 2000.0 + 400.0 * (tau * (F64(time) + 0.5) / 1440.0).sin()
-    i16(value.round().to_int() else panic("it's small"))
-  })
-
+  readings = rounded_day(1440, time => 2000.0 + 400.0 * (tau * (F64(time) + 0.5) / 1440.0).sin())
   gaps = [
     Gap { start: 0, length: 30 },
     Gap { start: 600, length: 120 },
     Gap { start: 1400, length: 40 },
   ]
 
-  var packets = sent(encoded(readings, gaps))
+  var packets = vine.packets(readings, gaps)
   lost = packets.remove(each(0..packets.size))
-  expect inbox_of([lost]).heading is some(day) and day.gaps.list() == gaps
+  expect vine.inbox_of([lost]).heading is some(day) and day.gaps.list() == gaps
 
-  :reliable(curve) = recover(inbox_of(packets.reversed() + packets), 10.0) else panic("unreliable")
+  curve = reliable(recover(vine.inbox_of(packets.reversed() + packets), 10.0))
   expect curve.taken == 1250 and curve.gaps == gaps and times_with_no_value(curve) == times_in(gaps)
   expect true_error(curve.values, readings) < 2.0
   expect curve.terms.any(term => term.shape == :sine(2) and (term.amount - 400.0).abs() < 1.0)
 }
 
 test "a wave comes back as just its own terms when the last eight hours are missed" {
-  readings = List.filled_by(1440, time => {
-    value = 2000.0 + 1000.0 * (tau * (F64(time) - 7.5) / 64.0).sin()
-    i16(value.round().to_int() else panic("it's small"))
-  })
-
+  readings = rounded_day(1440, time => 2000.0 + 1000.0 * (tau * (F64(time) - 7.5) / 64.0).sin())
   gaps = [Gap { start: 960, length: 480 }]
-  :reliable(curve) = recover(inbox_of(sent(encoded(readings, gaps))), 20.0) else panic("unreliable")
+  curve = reliable(recover(vine.deliver(readings, gaps), 20.0))
   expect curve.terms.sorted_by(term => term.amount).map(term => term.shape)
     == [:cosine(45), :sine(45), :level]
 }
 
 test "a long gap doesn't make a curve look better than it is" {
-  var encoder = Encoder<96>.new(vine, 32)
+  var encoder = Encoder<96>.new(vine.label, 32)
   encoder.add(List.filled_by(360, time => i16(if time % 2 == 0 { 2100 } else { 1900 })))
   encoder.miss(each(0, 5400))
   :unreliable(curve, :over_tolerance) =
-    recover(inbox_of(sent(encoder)), 60.0) else panic("not doubted")
+    recover(vine.inbox_of(parsed(sent(encoder))), 60.0) else panic("not doubted")
   expect curve.check.mismatch?.round() == 70.0 and curve.check.error_bound?.round() == 111.0
 }
 
 test "the sixth gap can be lengthened, but there can't be a seventh" {
-  var encoder = Encoder<96>.new(vine, 32)
+  var encoder = Encoder<96>.new(vine.label, 32)
   for _ in 0..6 {
     encoder.add([500])
     encoder.miss(1)
@@ -147,11 +113,11 @@ test "the sixth gap can be lengthened, but there can't be a seventh" {
   encoder.add([500])
   before = sent(encoder)
   expect encoder.miss(1) fails TooManyGaps {}
-  expect sent(encoder) == before and inbox_of(before).missing() == 0
+  expect sent(encoder) == before and vine.inbox_of(parsed(before)).missing() == 0
 }
 
 test "missed readings fill a day, but don't make one to send" {
-  var encoder = Encoder<96>.new(vine, 32)
+  var encoder = Encoder<96>.new(vine.label, 32)
   encoder.miss(65_534)
   expect sent(encoder) fails EmptyDay {}
   encoder.add([7])
@@ -162,23 +128,24 @@ test "missed readings fill a day, but don't make one to send" {
   expect sent(encoder) == before
 
   // The step rounds every sum to 0, and the bound allows for that in the one reading.
-  :unreliable(curve, :over_tolerance) = recover(inbox_of(before), 6.0) else panic("not doubted")
+  :unreliable(curve, :over_tolerance) =
+    recover(vine.inbox_of(parsed(before)), 6.0) else panic("not doubted")
   expect curve.taken == 1 and times_with_no_value(curve).size == 65_534
 }
 
 test "an inbox refuses a packet whose gaps differ" {
   readings = List.filled(210, i16(1000))
-  first = sent(encoded(readings, [Gap { start: 100, length: 10 }]))
-  second = sent(encoded(readings, [Gap { start: 101, length: 10 }]))
-  var inbox = inbox_of([first[each(0..first.size)]])
+  first = vine.packets(readings, [Gap { start: 100, length: 10 }])
+  second = vine.packets(readings, [Gap { start: 101, length: 10 }])
+  var inbox = vine.inbox_of([first[each(0..first.size)]])
   before = copy inbox
-  for bytes in second { expect inbox.accept(parse(bytes)) fails :other_heading }
+  for packet in second { expect inbox.accept(packet) fails :other_heading }
   expect inbox.heading == before.heading and inbox.sums == before.sums
 }
 
 test "a receiver from before there were gaps refuses a packet that has any" {
   gaps = List.filled_by(each(1..=6), i => Gap { start: u16(100 + 20 * i), length: 10 })
-  for bytes in sent(encoded(List.filled(210, i16(1000)), gaps)) {
+  for bytes in vine.frames(List.filled(210, i16(1000)), gaps) {
     // It takes all of this byte for the number of sums over 32, and allows no more than 256 sums.
     expect 32 * Int(bytes[8]) > 256
   }

@@ -1,7 +1,9 @@
-// The README's example, and what it says of that day.
+// The README's example, and what it says of that day. The example is spelled out just as it's
+// written there, with none of the tests' helpers.
 
 import bytes { memory_size }
-import sumcoder { Encoder, Heading, Inbox, Label }
+import sumcoder { Encoder, Heading, Inbox, Label, recover }
+import ../support/journey { parsed, reliable, sent }
 
 test "the example's day takes about 250 bytes, and comes back without its first packet" {
   label = Label { sensor: 7, day: 100 }
@@ -28,32 +30,30 @@ test "an encoder of 96 sums takes about 440 bytes" {
 
 test "six gaps take about three times as many packets as none" {
   counts = [0, 6].map(gaps => {
-    var encoder = Encoder<96>.new(Label { sensor: 7, day: 100 }, 32), frame = [u8(0); 51], sent = 0
+    var encoder = Encoder<96>.new(Label { sensor: 7, day: 100 }, 32)
     for part in 0..6 {
       encoder.add(List.filled(230, i16(2000)))
       if part < gaps { encoder.miss(10) }
     }
 
-    encoder.send(edit frame, _ => sent += 1)
-    sent
+    sent(encoder).size
   })
 
   expect counts == [5, 16]
 }
 
 test "an inbox for each heading keeps both an early sending and the whole day" {
-  var encoder = Encoder<32>.new(Label { sensor: 7, day: 100 }, 1), frame = [u8(0); 51]
+  var encoder = Encoder<32>.new(Label { sensor: 7, day: 100 }, 1)
   var inboxes = Map<Heading, Inbox>()
   for reading in [i16(2000), 2250] {
     encoder.add(List.filled(720, reading))
-    encoder.send(edit frame, bytes => {
-      packet = sumcoder.parse(bytes)
+    for packet in parsed(sent(encoder)) {
       inboxes.get_or_insert(packet.heading, Inbox.new(packet.heading.label)).accept(packet)
-    })
+    }
   }
 
   last_values = inboxes.values().map(inbox => {
-    :reliable(curve) = sumcoder.recover(inbox, 1.0) else panic("unreliable")
+    curve = reliable(recover(inbox, 1.0))
     (curve.values.size, curve.values[curve.values.size - 1]?.round())
   })
 

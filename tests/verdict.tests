@@ -1,20 +1,18 @@
 // Curves that the check sums alone would let through.
 
 import random
-import sumcoder { Encoder, Heading, Inbox, Label, Limits, Packet, parse, recover }
+import sumcoder { Heading, Inbox, Label, Limits, Packet, recover }
 import ../coder/helpers { gaps_within }
 import ../coder/pattern
 import ../demo/vines { true_error }
+import ../support/days { nearest_int }
+import ../support/journey { Sensor }
 
 // With these sensors' patterns, the two spikes cancel in all eight check sums.
 test "a day with two spikes isn't passed as a flat line" {
   label = Label { sensor: each(u16(268), 1024, 1793, 2758), day: 300 }
   readings = List.filled_by(1440, time => i16(if time == 400 or time == 900 { 5000 } else { 2000 }))
-  var encoder = Encoder<32>.new(label, 32), inbox = Inbox.new(label), frame = [u8(0); 51]
-  encoder.add(readings)
-  encoder.send(edit frame, bytes => inbox.accept(parse(bytes)))
-
-  expect match recover(inbox, 20.0) {
+  expect match recover(Sensor { label, sums: 32 }.deliver(readings), 20.0) {
     :reliable(curve) => true_error(curve.values, readings) <= 20.0
     :unreliable(_, doubt) => doubt is :over_tolerance
   }
@@ -30,9 +28,8 @@ fn sum_of(label: Label, index: u8, values: [F64?]) -> F64 {
   total
 }
 
-fn deliver(edit inbox: Inbox, heading: Heading, index: u8, sum: F64) {
-  code = i32(sum.round().to_int() else panic("it's small"))
-  inbox.accept(Packet { heading, first: index, codes: [code] })
+fn forge(edit inbox: Inbox, heading: Heading, index: u8, sum: F64) {
+  inbox.accept(Packet { heading, first: index, codes: [i32(nearest_int(sum))] })
 }
 
 // The check sums are forged from the curve itself, so they never show anything wrong with it.
@@ -48,14 +45,12 @@ test "a curve passes only at a tolerance that covers what it misses the fitting 
   })
 
   fitting = rng.sample(List.filled_by(48, i => u8(i + i / 3)), rng.between(30, 48))
-  for index in fitting {
-    deliver(edit inbox, heading, index, sum_of(label, index, day))
-  }
+  for index in fitting { forge(edit inbox, heading, index, sum_of(label, index, day)) }
 
   limits = if has_limits { Limits(highest: 900) } else { Limits() }
   :unreliable(curve, :too_few_checks) = recover(inbox, 0.0, limits) else panic("not doubted")
   for index in 3..64 by 4 {
-    deliver(edit inbox, heading, u8(index), sum_of(label, u8(index), curve.values))
+    forge(edit inbox, heading, u8(index), sum_of(label, u8(index), curve.values))
   }
 
   squares = fitting.sum(i => (sum_of(label, i, day) - sum_of(label, i, curve.values)).powi(2))
