@@ -1,5 +1,6 @@
 import ../coder/helpers { gaps_of }
 import ../coder/pattern { Label, SumIndex }
+import ../support/plain
 
 test "a shape's values" {
   expect List.filled_by(4, time => Shape.step(1).value(time, 4)) == [0.0, 1.0, 1.0, 1.0]
@@ -26,15 +27,11 @@ test "the catalog's sums are those of its shapes, drawn a reading at a time" {
   expect catalog.size() == readings - gaps.missed() + min(96, 2 * readings)
 
   for id in 0..catalog.size() {
-    sums = rows.map(row => {
-      List
-        .filled_by(readings, time => {
-          value = if gaps.has(time) { 0.0 } else { catalog.shape(id).value(time, readings) }
-          if pattern.subtracts(label, row, u16(time)) { -value } else { value }
-        })
-        .sum()
+    values = List.filled_by(readings, time => {
+      if gaps.has(time) { none } else { some(catalog.shape(id).value(time, readings)) }
     })
 
+    sums = plain.sums_of(label, rows, values)
     for row, sum in catalog.sums(id) { expect (sum - sums[row]).abs() < 1e-9 }
     expect (products[id] - math.dot(sums, weights)).abs() < 1e-9
     expect (catalog.energies[id] - math.dot(sums, sums)).abs() < 1e-8

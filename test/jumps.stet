@@ -5,7 +5,7 @@ import cores
 import math { dot, tau }
 import random { Rng }
 import sumcoder { Curve, Encoder, Gap, Inbox, Label, Shape, SumIndex }
-import ../coder/pattern
+import ../support/plain
 import ./orchard { Broken, awkward_gaps }
 
 // Short gaps make a step dearest. One that's most of the day makes it most like a slow wave.
@@ -55,12 +55,12 @@ fn check_waves(curve: Curve, inbox: Inbox) {
     .filled_by(inbox.sums.size, row => SumIndex(row))
     .filter(row => row % 4 != 3 and inbox.sums[row] is not none)
   target = rows.map(row => F64(inbox.sums[row] else panic("it arrived")))
-  columns = curve.terms.map(term => sums_of(term.shape, curve, inbox.label, rows))
+  columns = curve.terms.map(term => shape_sums(term.shape, curve, inbox.label, rows))
   var misses = copy target
   for place, term in curve.terms { subtract(edit misses, term.amount, columns[place]) }
 
   for gap in curve.gaps {
-    step = sums_of(:step(gap.end()), curve, inbox.label, rows)
+    step = shape_sums(:step(gap.end()), curve, inbox.label, rows)
     for place, term in curve.terms {
       if term.shape is :level | :step(_) { continue }
       var axes = List<List<F64>>()
@@ -77,17 +77,11 @@ fn check_waves(curve: Curve, inbox: Inbox) {
   }
 }
 
-fn sums_of(shape: Shape, curve: Curve, label: Label, rows: [SumIndex]) -> List<F64> {
-  var sums = List.filled(rows.size, 0.0)
-  for time, slot in curve.values {
-    if slot is none { continue }
-    value = shape.value(time, curve.values.size)
-    for i, row in rows {
-      sums[i] += if pattern.subtracts(label, row, u16(time)) { -value } else { value }
-    }
-  }
-
-  sums
+// Returns the sums of a shape, over the times that the curve has values for.
+fn shape_sums(shape: Shape, curve: Curve, label: Label, rows: [SumIndex]) -> List<F64> {
+  size = curve.values.size
+  values = List.filled_by(size, time => curve.values[time].map(_ => shape.value(time, size)))
+  plain.sums_of(label, rows, values)
 }
 
 // Gram-Schmidt, twice over. The axes are at right angles to each other.

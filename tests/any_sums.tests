@@ -2,10 +2,12 @@
 
 import math { dot }
 import random
-import sumcoder { Curve, Encoder, Heading, Inbox, Label, NothingToFit, Packet, Step, recover }
+import sumcoder {
+  Curve, Encoder, Heading, Inbox, Label, NothingToFit, Packet, Step, SumIndex, recover,
+}
 import ../coder/helpers { gaps_within }
-import ../coder/pattern
 import ../support/journey { curve_of }
+import ../support/plain { sums_of }
 
 const vine = Label { sensor: 7, day: 100 }
 
@@ -37,26 +39,14 @@ fn sound_curve(heading: Heading, codes: Map<u8, i32>) -> Curve? {
   }
 
   // A flat line is always on offer, so no curve should explain its sums less well than one does.
-  fitting = codes.keys().filter(index => index % 4 != 3)
-  sums = fitting.map(index => F64(Int(codes[index]) * heading.step))
+  fitting = codes.keys().map(index => SumIndex(index)).filter(index => index % 4 != 3)
+  sums = fitting.map(index => F64(Int(codes[u8(index)]) * heading.step))
   flat = sums_of(heading.label, fitting, curve.values.map(slot => slot.map(_ => 1.0)))
   level = dot(flat, sums) / dot(flat, flat)
   expect distance(sums, sums_of(heading.label, fitting, curve.values))
     <= distance(sums, flat.map(sum => level * sum)) + 1e-9 * dot(sums, sums).sqrt()
 
   curve
-}
-
-fn sums_of(label: Label, indexes: [u8], values: [F64?]) -> List<F64> {
-  indexes.map(index => {
-    var total = 0.0
-    for time, slot in values {
-      value = slot else continue
-      total += if pattern.subtracts(label, index, u16(time)) { -value } else { value }
-    }
-
-    total
-  })
 }
 
 fn distance(a: [F64], b: [F64]) -> F64 {

@@ -3,10 +3,10 @@
 import random
 import sumcoder { Heading, Inbox, Label, Limits, Packet, recover }
 import ../coder/helpers { gaps_within }
-import ../coder/pattern
 import ../demo/vines { true_error }
 import ../support/days { nearest_int }
 import ../support/journey { Sensor }
+import ../support/plain { sum_of }
 
 // With these sensors' patterns, the two spikes cancel in all eight check sums.
 test "a day with two spikes isn't passed as a flat line" {
@@ -16,16 +16,6 @@ test "a day with two spikes isn't passed as a flat line" {
     :reliable(curve) => true_error(curve.values, readings) <= 20.0
     :unreliable(_, doubt) => doubt is :over_tolerance
   }
-}
-
-fn sum_of(label: Label, index: u8, values: [F64?]) -> F64 {
-  var total = 0.0
-  for time, slot in values {
-    value = slot else continue
-    total += if pattern.subtracts(label, index, u16(time)) { -value } else { value }
-  }
-
-  total
 }
 
 fn forge(edit inbox: Inbox, heading: Heading, index: u8, sum: F64) {
