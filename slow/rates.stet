@@ -2,16 +2,18 @@
 
 import cores
 import random
-import sumcoder { Label }
+import sumcoder { Label, SumCount }
 import ../demo/vines { Kind }
-import ../test/orchard { Broken, outcome }
+import ../support/journey { Sensor }
+import ../trials/counting { Broken, outcome }
 
 // These are the benchmark's 500 days of a kind.
-fn count_reliable<n>(kind: Kind) -> Int {
+fn count_reliable(kind: Kind, sums: SumCount) -> Int {
   var rng = random.new(1), reliable = 0
   for sensor in 0..500 {
     day = vines.day(kind, 1440, edit rng)
-    found = outcome<n>(Label { sensor: u16(sensor), day: 1 }, day, [], 32, () => false)
+    inbox = Sensor { label: Label { sensor: u16(sensor), day: 1 }, sums }.deliver(day)
+    found = outcome(inbox, day, 20.0)
     if not found.is_reliable { continue }
     if not (found.error <= 20.0) { fail Broken { rule: "a bad curve of {kind.title} passed" } }
     reliable += 1
@@ -21,7 +23,7 @@ fn count_reliable<n>(kind: Kind) -> Int {
 }
 
 fn check_rates(kind: Kind) {
-  (of_64, of_96) = (count_reliable<64>(kind), count_reliable<96>(kind))
+  (of_64, of_96) = (count_reliable(kind, 64), count_reliable(kind, 96))
   is_right = if kind is :loose_wire { of_64 + of_96 == 0 } else { of_64 > 485 and of_96 == 500 }
   if not is_right {
     fail Broken {

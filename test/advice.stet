@@ -2,7 +2,8 @@
 
 import math { tau }
 import random { Rng }
-import ./trials { Day, count_passes, expect_at_least, rises }
+import ../support/days { rises }
+import ../trials/counting { Day, count_passes, expect_at_least }
 
 fn advised_sums(waves: Size, steps: Size, readings: Size, noise: F64 = 0.0) -> Int {
   for_waves = if waves == 0 { 0 } else { 32 + 32 * waves }

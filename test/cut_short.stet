@@ -2,7 +2,7 @@
 
 import math { tau }
 import sumcoder { Gap }
-import ./trials { Day, count_passes, expect_at_least }
+import ../trials/counting { Day, count_passes, expect_at_least }
 
 // The wave rises through its middle at the given time.
 fn wave_day(period: F64, rise: F64, gaps: [Gap]) -> Day {

@@ -4,9 +4,11 @@
 import cores
 import math { dot, tau }
 import random { Rng }
-import sumcoder { Curve, Encoder, Gap, Inbox, Label, Shape, SumIndex }
+import sumcoder { Curve, Gap, Inbox, Label, Shape, SumIndex, recover }
+import ../support/days { awkward_gaps, rounded_day }
+import ../support/journey { Sensor, curve_of }
 import ../support/plain
-import ./orchard { Broken, awkward_gaps }
+import ../trials/counting { Broken }
 
 // Short gaps make a step dearest. One that's most of the day makes it most like a slow wave.
 fn drawn_gaps(size: Size, edit rng: Rng) -> List<Gap> {
@@ -23,31 +25,22 @@ fn drawn_day(size: Size, gaps: [Gap], edit rng: Rng) -> List<i16> {
   jumps = gaps.map(gap => (gap.end(), rng.normal() * F64(1 << rng.below(9))))
   (height, noise) = (F64(rng.below(2) << rng.below(13)), F64(2 * rng.below(3)))
   (cycles, phase) = (rng.float() * F64(1 << rng.below(5)), rng.float())
-  List.filled_by(size, time => {
+  rounded_day(size, time => {
     wave = height * (tau * (cycles * F64(time) / F64(size) + phase)).sin()
     level = 2000.0 + jumps.sum(((start, jump)) => if time >= start { jump } else { 0.0 })
-    i16((level + wave + noise * rng.normal()).round().to_int() else panic("it's finite"))
+    level + wave + noise * rng.normal()
   })
 }
 
-fn check_day<n>(sensor: u16) {
+fn check_day(sensor: u16) {
   var rng = random.new(sensor)
   size = rng.between(12, 1 << rng.between(4, 11))
   gaps = drawn_gaps(size, edit rng)
   day = drawn_day(size, gaps, edit rng)
-  label = Label { sensor, day: 300 }
-  var encoder = Encoder<n>.new(label, if rng.chance(0.5) { 1 } else { 32 })
-  for gap in gaps {
-    encoder.add(day[encoder.readings..gap.start])
-    encoder.miss(gap.length)
-  }
-
-  encoder.add(day[encoder.readings..])
-  var inbox = Inbox.new(label), frame = [u8(0); 51]
-  encoder.send(edit frame, bytes => inbox.accept(sumcoder.parse(bytes)))
-  match sumcoder.recover(inbox, 20.0) {
-    :reliable(curve) | :unreliable(curve, _) => check_waves(curve, inbox)
-  }
+  sums = if sensor % 2 == 0 { 32 } else { 96 }
+  step = if rng.chance(0.5) { 1 } else { 32 }
+  inbox = Sensor { label: Label { sensor, day: 300 }, sums, step }.deliver(day, gaps)
+  check_waves(curve_of(recover(inbox, 20.0)), inbox)
 }
 
 fn check_waves(curve: Curve, inbox: Inbox) {
@@ -56,8 +49,8 @@ fn check_waves(curve: Curve, inbox: Inbox) {
     .filter(row => row % 4 != 3 and inbox.sums[row] is not none)
   target = rows.map(row => F64(inbox.sums[row] else panic("it arrived")))
   columns = curve.terms.map(term => shape_sums(term.shape, curve, inbox.label, rows))
-  var misses = copy target
-  for place, term in curve.terms { subtract(edit misses, term.amount, columns[place]) }
+  var residual = copy target
+  for place, term in curve.terms { subtract(edit residual, term.amount, columns[place]) }
 
   for gap in curve.gaps {
     step = shape_sums(:step(gap.end()), curve, inbox.label, rows)
@@ -70,7 +63,7 @@ fn check_waves(curve: Curve, inbox: Inbox) {
       novel = left_of(step, axes)
       if dot(novel, novel) <= 1e-13 * (dot(step, step) + 1.0) { continue }
       left = left_of(target, axes + [novel])
-      if dot(left, left) < dot(misses, misses) * (1.0 - 1e-6) - 1e-6 {
+      if dot(left, left) < dot(residual, residual) * (1.0 - 1e-6) - 1e-6 {
         fail Broken { rule: "sensor {inbox.label.sensor} keeps {term.shape} across {gap}" }
       }
     }
@@ -99,9 +92,7 @@ fn subtract(edit totals: [F64], amount: F64, values: [F64]) {
 }
 
 pub fn check_days(days: Size) {
-  _ = cores.map(List.filled_by(days, sensor => u16(sensor)), sensor => {
-    if sensor % 2 == 0 { check_day<32>(sensor) } else { check_day<96>(sensor) }
-  })
+  _ = cores.map(List.filled_by(days, sensor => u16(sensor)), sensor => check_day(sensor))
 }
 
 fn main() { check_days(10_000) }

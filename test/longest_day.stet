@@ -1,39 +1,41 @@
-// Runs the most readings and the most sums through the optimized code, with a packet lost. Each
-// day is tried whole, and with the most gaps, and then again within limits.
+// Recovers days of the most readings and the most sums, with a packet lost. Each day is tried
+// whole, and with the most gaps, and then again within limits.
 
 import random
-import sumcoder { Encoder, Inbox, Label, Limits }
+import sumcoder { Gap, Inbox, Label, Limits }
 import ../demo/vines { Kind }
+import ../support/journey { Sensor }
 
-// Each is a first time and a length.
-const six_gaps = [(0, 500), (9000, 1), (9002, 3000), (20_000, 20_000), (50_000, 7), (65_000, 535)]
+const six_gaps = [
+  Gap { start: 0, length: 500 },
+  Gap { start: 9000, length: 1 },
+  Gap { start: 9002, length: 3000 },
+  Gap { start: 20_000, length: 20_000 },
+  Gap { start: 50_000, length: 7 },
+  Gap { start: 65_000, length: 535 },
+]
 
 fn main() -> u8 {
-  if all_come_back([]) and all_come_back(six_gaps) { 0 } else { 1 }
+  if all_come_back([], batch_size: 1000) and all_come_back(six_gaps, batch_size: 65_535) {
+    0
+  } else {
+    1
+  }
 }
 
-fn all_come_back(gaps: [(Int, Int)]) -> Bool {
+fn all_come_back(gaps: [Gap], batch_size: Size) -> Bool {
   var rng = random.new(3)
   for sensor, kind in Kind.all {
     readings = vines.day(kind, 65_535, edit rng)
     label = Label { sensor: u16(sensor), day: 65_535 }
-    var encoder = Encoder<256>.new(label, 64), inbox = Inbox.new(label)
-    for (start, length) in gaps {
-      encoder.add(readings[encoder.readings..start])
-      encoder.miss(length)
-    }
-
-    for batch in readings[encoder.readings..].chunks(1000) { encoder.add(batch) }
-
-    var frame = [u8(0); 51], sent = 0
-    encoder.send(edit frame, bytes => {
-      sent += 1
-      if sent != 2 { inbox.accept(sumcoder.parse(bytes)) }
-    })
+    vine = Sensor { label, sums: 256, step: 64, batch_size }
+    var packets = vine.packets(readings, gaps)
+    packets.remove(1)
+    inbox = vine.inbox_of(packets)
 
     is_right = match sumcoder.recover(inbox, 15.0) {
       :reliable(curve) => vines.true_error(curve.values, readings) < 6.0
-        and curve.values.count(value => value is none) == gaps.sum(gap => gap.1)
+        and curve.values.count(value => value is none) == gaps.sum(gap => Int(gap.length))
       :unreliable(_, doubt) => kind is :loose_wire and doubt is :over_tolerance
     }
 

@@ -1,14 +1,13 @@
 // Times a day on which rounding error wrecks a mix, so that every trade seems to be worth making.
 // It's compared with the same readings from other sensors, so the machine's speed doesn't matter.
 
-import sumcoder { Encoder, Inbox, Label }
+import sumcoder { Label }
+import ../support/journey { Sensor }
 
 // The fastest of several runs leaves out any time that other programs took.
 fn time_to_recover(sensor: u16) -> Duration {
-  label = Label { sensor, day: 2 }
-  var encoder = Encoder<128>.new(label, 4), inbox = Inbox.new(label), frame = [u8(0); 51]
-  encoder.add(List.filled_by(24, time => i16(time * time * 7919 % 2001 - 1000)))
-  encoder.send(edit frame, bytes => inbox.accept(sumcoder.parse(bytes)))
+  readings = List.filled_by(24, time => i16(time * time * 7919 % 2001 - 1000))
+  inbox = Sensor { label: Label { sensor, day: 2 }, sums: 128, step: 4 }.deliver(readings)
 
   var fastest = 1h
   for _ in 0..10 {

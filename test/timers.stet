@@ -3,7 +3,8 @@
 import math { tau }
 import random { Rng }
 import sumcoder { SumCount }
-import ./trials { Day, count_passes, expect_at_least, rises }
+import ../support/days { rises }
+import ../trials/counting { Day, count_passes, expect_at_least }
 
 // A level that switches between 2,000 and 2,250 at each of some times.
 fn switches(times: [Int]) -> List<F64> {
