@@ -1,8 +1,8 @@
 // Runs the drawn days of timers and gaps at sizes that would take too long in the gate.
 
-import ../test/cut_short
-import ../test/jumps
-import ../test/timers
+import ../trials/cut_short
+import ../trials/jumps
+import ../trials/timers
 
 fn main() {
   timers.check_each_timer(12)
