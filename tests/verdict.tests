@@ -1,12 +1,58 @@
-// Curves that the check sums alone would let through.
+// Which curves are called reliable, and the doubt that's given for the others.
 
 import random
 import sumcoder { Heading, Inbox, Label, Limits, Packet, recover }
 import ../coder/helpers { gaps_within }
-import ../demo/vines { true_error }
-import ../support/days { nearest_int }
-import ../support/journey { Sensor }
+import ../demo/vines { Kind, true_error }
+import ../support/days { made_up, nearest_int }
+import ../support/journey { Sensor, curve_of, reliable, single_sums }
 import ../support/plain { sum_of }
+
+const vine = Sensor { label: Label { sensor: 7, day: 100 }, sums: 128, step: 4 }
+
+test "an orchard's days come back, and the mismatch is near the true error" {
+  readings = made_up(each(Kind.canopy, Kind.soil, Kind.sap), 1)
+  curve = reliable(recover(vine.deliver(readings), 15.0))
+  error = true_error(curve.values, readings)
+  expect error < 6.0 and curve.check.sums == 32
+  expect curve.check.mismatch is some(mismatch) and 0.6 * error < mismatch < 1.4 * error
+}
+
+test "the verdict turns exactly where the tolerance meets the error bound" {
+  inbox = vine.deliver(made_up(each(Kind.canopy, Kind.loose_wire), 1))
+  bound = curve_of(recover(inbox, 0.0)).check.error_bound else panic("32 check sums arrived")
+  expect recover(inbox, bound) is :reliable(_)
+  expect recover(inbox, F64.from_bits(bound.bits() - 1)) is :unreliable(_, :over_tolerance)
+}
+
+test "noise is marked unreliable" (seed: u16) {
+  sensor = Sensor { ..vine, label: Label { sensor: seed, day: 1 } }
+  expect recover(sensor.deliver(made_up(:loose_wire, seed, 200)), 100.0)
+    is :unreliable(_, :over_tolerance)
+}
+
+test "wrong or lost check sums change the verdict, and never the curve" (seed: u8, shift: i16) {
+  packets = single_sums(vine.packets(made_up(:canopy, seed, 100)))
+  honest = curve_of(recover(vine.inbox_of(packets), 50.0))
+
+  var tampered = copy packets
+  for index in 3..128 by 4 { tampered[index].codes[0] += i32(1_000_000) + shift }
+  :unreliable(curve, :over_tolerance) =
+    recover(vine.inbox_of(tampered), 50.0) else panic("not doubted")
+  expect curve.values == honest.values and curve.terms == honest.terms
+
+  unchecked = vine.inbox_of(packets.filter(packet => packet.first % 4 != 3))
+  :unreliable(blind, :too_few_checks) = recover(unchecked, 50.0) else panic("not doubted")
+  expect blind.values == honest.values and blind.check.mismatch is none
+}
+
+test "any number of check sums gives a verdict, and it takes eight to pass" {
+  sums = single_sums(Sensor { ..vine, sums: 256, step: 1 }.packets([5, 5, 9, 9]))
+  checks = each(0..=64)
+  inbox = vine.inbox_of(sums.filter(sum => sum.first % 4 != 3 or sum.first / 4 < checks))
+  recovery = recover(inbox, 1.0)
+  expect curve_of(recovery).check.sums == checks and (recovery is :reliable(_)) == (checks >= 8)
+}
 
 // With these sensors' patterns, the two spikes cancel in all eight check sums.
 test "a day with two spikes isn't passed as a flat line" {
