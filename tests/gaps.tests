@@ -3,7 +3,7 @@
 import math { tau }
 import sumcoder { Curve, DayFull, EmptyDay, Encoder, Gap, TooManyGaps, parse, recover }
 import ../demo/vines { true_error }
-import ../support/days { rounded_day }
+import ../support/days { rounded_day, staircase }
 import ../support/journey { Sensor, parsed, reliable, sent }
 
 const vine = Sensor {}
@@ -64,6 +64,25 @@ test "a slight rise across one missed reading is a step, and not a drift" {
   curve = reliable(recover(inbox, 20.0))
   expect curve.terms.map(term => term.shape) == [:level, :step(181)]
   expect curve.terms.map(term => term.amount.to_fixed(1)) == ["2000.3", "3.5"]
+}
+
+test "a timer's rise that falls in a gap is a step at the first reading after it" {
+  rises = [120, 360, 600, 840, 1080, 1320].map(start => (start, 250))
+  inbox = vine.deliver(staircase([(0, 2000)] + rises, 1440), [Gap { start: 570, length: 60 }])
+  curve = reliable(recover(inbox, 10.0))
+  expect curve.taken == 1380 and curve.terms.size == 7 and curve.terms[0].shape is :level
+  for start in [120, 360, 630, 840, 1080, 1320] {
+    expect curve.terms.any(
+      term => term.shape == :step(start) and (term.amount - 250.0).abs() <= 1.0
+    )
+  }
+}
+
+test "a flat day that starts late and ends early is just a level" {
+  gaps = [Gap { start: 0, length: 100 }, Gap { start: 1340, length: 100 }]
+  curve = reliable(recover(vine.deliver(List.filled(1440, i16(2000)), gaps), 10.0))
+  expect curve.taken == 1240 and curve.terms.map(term => term.shape) == [:level]
+  expect (curve.terms[0].amount - 2000.0).abs() <= 0.1
 }
 
 test "a wave with three gaps comes back whichever packet is lost" {

@@ -1,10 +1,11 @@
 // Which curves are called reliable, and the doubt that's given for the others.
 
+import math { tau }
 import random
 import sumcoder { Heading, Inbox, Label, Limits, Packet, recover }
 import ../coder/helpers { gaps_within }
 import ../demo/vines { Kind, true_error }
-import ../support/days { made_up, nearest_int }
+import ../support/days { made_up, nearest_int, rounded_day, staircase }
 import ../support/journey { Sensor, curve_of, reliable, single_sums }
 import ../support/plain { sum_of }
 
@@ -54,14 +55,55 @@ test "any number of check sums gives a verdict, and it takes eight to pass" {
   expect curve_of(recovery).check.sums == checks and (recovery is :reliable(_)) == (checks >= 8)
 }
 
+test "either packet of 32 sums gives a curve and a mismatch, but too few checks for a bound" {
+  (lost, missing, checks) = each((0, 20, 3), (1, 12, 5))
+  sensor = Sensor { sums: 32 }
+  var packets = sensor.packets(staircase([(0, 2000), (600, 250)], 1440))
+  expect packets.size == 2
+  packets.remove(lost)
+  inbox = sensor.inbox_of(packets)
+  expect inbox.missing() == missing
+
+  :unreliable(curve, :too_few_checks) = recover(inbox, 1000.0) else panic("not doubted")
+  expect curve.terms.map(term => term.shape) == [:level, :step(600)] and curve.check.sums == checks
+  expect curve.check.mismatch is not none and curve.check.error_bound is none
+}
+
+test "a wave of over 24 cycles a day is doubted, even with the most sums" {
+  readings = rounded_day(1440, time => 2000.0 + 100.0 * (tau * F64(time) / 55.0).sin())
+  :unreliable(curve, :over_tolerance) =
+    recover(Sensor { sums: 256 }.deliver(readings), 20.0) else panic("not doubted")
+  expect curve.check.mismatch?.round() == 70.0
+}
+
+fn two_spikes() -> List<i16> {
+  List.filled_by(1440, time => i16(if time == 400 or time == 900 { 5000 } else { 2000 }))
+}
+
 // With these sensors' patterns, the two spikes cancel in all eight check sums.
 test "a day with two spikes isn't passed as a flat line" {
   label = Label { sensor: each(u16(268), 1024, 1793, 2758), day: 300 }
-  readings = List.filled_by(1440, time => i16(if time == 400 or time == 900 { 5000 } else { 2000 }))
+  readings = two_spikes()
   expect match recover(Sensor { label, sums: 32 }.deliver(readings), 20.0) {
     :reliable(curve) => true_error(curve.values, readings) <= 20.0
     :unreliable(_, doubt) => doubt is :over_tolerance
   }
+}
+
+const unlucky = Sensor { label: Label { sensor: 268, day: 300 }, sums: 32 }
+
+test "the fitting sums raise the same doubt as the check sums, although the bound is met" {
+  :unreliable(curve, doubt) = recover(unlucky.deliver(two_spikes()), 20.0) else panic("not doubted")
+  expect curve.check.error_bound?.to_fixed(1) == "4.1" and doubt is :over_tolerance
+  expect "{doubt}" == "the check sums don't show that it's within the tolerance"
+}
+
+test "too few checks is the doubt that's given when the fitting sums object too" {
+  sums = single_sums(unlucky.packets(two_spikes()))
+  :unreliable(curve, :too_few_checks) =
+    recover(unlucky.inbox_of(sums[..31]), 20.0) else panic("not doubted")
+  expect curve.check.sums == 7
+  expect curve.values == curve_of(recover(unlucky.inbox_of(sums), 20.0)).values
 }
 
 fn forge(edit inbox: Inbox, heading: Heading, index: u8, sum: F64) {
