@@ -67,7 +67,32 @@ internal fn measure(heading: Heading, checks: [Sum], curve: [F64?]) -> Check {
   Check { sums: checks.size, mismatch, error_bound: (mismatch + hidden) * margin(checks.size) }
 }
 
-internal fn mismatch_with(heading: Heading, sums: [Sum], curve: [F64?]) -> F64 {
+// Gives the verdict on the curve that this check was measured on. It returns why the curve can't be
+// relied on, or none if it can.
+internal fn Check.doubt(
+  self,
+  heading: Heading,
+  fitting: [Sum],
+  curve: [F64?],
+  tolerance: Tolerance,
+) -> Doubt? {
+  require curve.size == heading.readings
+  claim (result is none)
+    == (@error_bound is some(limit)
+      and limit <= tolerance
+      and miss_of(heading, fitting, curve) <= tolerance)
+
+  claim (result == :too_few_checks) == (@error_bound is none)
+
+  bound = @error_bound else return :too_few_checks
+
+  // The fitting sums flatter a curve, so they can't vouch for one. But they can show an error that
+  // happens to cancel in every check sum. This way round, a measure that isn't a number fails.
+  is_within = bound <= tolerance and mismatch_with(heading, fitting, curve) <= tolerance
+  if is_within { none } else { :over_tolerance }
+}
+
+fn mismatch_with(heading: Heading, sums: [Sum], curve: [F64?]) -> F64 {
   require curve.size == heading.readings
   claim identical(result, miss_of(heading, sums, curve))
 
@@ -79,17 +104,6 @@ internal fn mismatch_with(heading: Heading, sums: [Sum], curve: [F64?]) -> F64 {
   }
 
   (squares / F64(sums.size) / F64(heading.taken())).sqrt()
-}
-
-// Returns why the check sums don't vouch for the curve, or none if they do.
-internal fn Check.doubt(self, tolerance: Tolerance) -> Doubt? {
-  claim (result is none) == (@error_bound is some(limit) and limit <= tolerance)
-  claim (result == :too_few_checks) == (@error_bound is none)
-
-  bound = @error_bound else return :too_few_checks
-
-  // This way round, a bound that isn't a number fails.
-  if bound <= tolerance { none } else { :over_tolerance }
 }
 
 // Returns the sum that the sensor would have kept if its readings had been the curve. This shares

@@ -11,13 +11,18 @@ fn zeros(count: Size) -> List<Sum> {
 
 fn flat(value: F64) -> List<F64?> { List.filled(day.readings, some(value)) }
 
+// The verdict when the fitting sums have nothing against the curve.
+fn Check.doubt_alone(self, tolerance: Tolerance) -> Doubt? {
+  @doubt(day, [Sum { index: 0, value: 0 }], flat(0.0), tolerance)
+}
+
 test "the true readings have no mismatch" {
   readings = List.filled_by(day.readings, time => i16(time * time - 50))
   var encoder = Encoder<256>.new(day.label, 1)
   encoder.add(readings)
   sums = zeros(64).map(sum => Sum { ..sum, value: encoder.sums[sum.index] })
   check = measure(day, sums, readings.map(reading => some(F64(reading))))
-  expect check.mismatch == 0.0 and check.doubt(0.2) is none
+  expect check.mismatch == 0.0 and check.doubt_alone(0.2) is none
 }
 
 test "the mismatch is the root-mean-square error" {
@@ -26,7 +31,14 @@ test "the mismatch is the root-mean-square error" {
   curve[5] = 40.0
   check = measure(day, zeros(24), curve)
   expect check.mismatch == 10.0
-  expect check.doubt(15.0) == :over_tolerance and check.doubt(16.0) is none
+  expect check.doubt_alone(15.0) == :over_tolerance and check.doubt_alone(16.0) is none
+}
+
+test "a curve that meets the bound is doubted if its mismatch with the fitting sums is too large" {
+  check = measure(day, zeros(24), flat(0.0))
+  fitting = [Sum { index: 0, value: 40 }]
+  expect check.doubt(day, fitting, flat(0.0), 10.0) is none
+  expect check.doubt(day, fitting, flat(0.0), 9.999) == :over_tolerance
 }
 
 test "a gap waters down neither the mismatch nor its bound" {
@@ -43,13 +55,13 @@ test "even a perfect curve is doubted if too few sums check it" {
   count = each(0..=8)
   check = measure(day, zeros(count), flat(0.0))
   expect (check.mismatch is none) == (count == 0)
-  expect check.doubt(1000.0) == if count < 8 { some(Doubt.too_few_checks) } else { none }
+  expect check.doubt_alone(1000.0) == if count < 8 { some(Doubt.too_few_checks) } else { none }
 }
 
 test "coarse rounding can't hide an error" {
   // Readings that are all 100 would round to these same sums.
   check = measure(Heading { ..day, step: 4000 }, zeros(64), flat(0.0))
-  expect check.mismatch == 0.0 and check.doubt(100.0) == :over_tolerance
+  expect check.mismatch == 0.0 and check.doubt_alone(100.0) == :over_tolerance
 }
 
 test "the bound covers an error that rounding hides completely" {
@@ -85,7 +97,7 @@ test "rounding never gives a lower bound than exact sums would" (
 
 test "a curve that isn't finite fails" {
   curve = flat(each(F64.nan(), F64.infinity()))
-  expect measure(day, zeros(8), curve).doubt(F64.max_value()) == :over_tolerance
+  expect measure(day, zeros(8), curve).doubt_alone(F64.max_value()) == :over_tolerance
 }
 
 test "the margin agrees with a table of chi-squared" {
@@ -105,7 +117,7 @@ test "an error just over the tolerance passes about one time in 100 at most" {
   var passes = 0
   for sensor in 0..3000 {
     heading = Heading { ..day, label: Label { sensor: u16(sensor), day: 0 } }
-    if measure(heading, zeros(checks), curve).doubt(0.999 * error) is none { passes += 1 }
+    if measure(heading, zeros(checks), curve).doubt_alone(0.999 * error) is none { passes += 1 }
   }
 
   expect passes <= 45

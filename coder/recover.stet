@@ -68,7 +68,8 @@ pub fn recover(inbox: Inbox, tolerance: Tolerance, limits: Limits) -> Recovery f
   }
 
   heading = inbox.heading else fail NothingToFit {}
-  terms = fit(heading, inbox.fitting_sums())
+  fitting = inbox.fitting_sums()
+  terms = fit(heading, fitting)
   if terms.is_empty() { fail NothingToFit {} }
 
   var values = draw(terms, heading)
@@ -84,14 +85,9 @@ pub fn recover(inbox: Inbox, tolerance: Tolerance, limits: Limits) -> Recovery f
     moved,
   }
 
-  if curve.check.doubt(tolerance) is some(doubt) { return :unreliable(curve, doubt) }
-
-  // The fitting sums flatter a curve, so they can't vouch for one. But they can show an error that
-  // happens to cancel in every check sum.
-  if check.mismatch_with(heading, inbox.fitting_sums(), curve.values) <= tolerance {
-    :reliable(curve)
-  } else {
-    :unreliable(curve, :over_tolerance)
+  match curve.check.doubt(heading, fitting, curve.values, tolerance) {
+    none => :reliable(curve)
+    some(doubt) => :unreliable(curve, doubt)
   }
 }
 
