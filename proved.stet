@@ -215,7 +215,7 @@ pub fn checks_never_shape_the_curve(
 
 proof fn same_fitting_sums(a: [Int?], b: [Int?]) {
   require a.size == b.size, every i in 0..a.size { i % 4 == 3 or a[i] == b[i] }
-  claim arrived(a, false) == arrived(b, false)
+  claim arrived(a, :fitting) == arrived(b, :fitting)
 
   if a.size > 0 { same_fitting_sums(a[..a.size - 1], b[..b.size - 1]) }
 }

@@ -63,8 +63,8 @@ pub type Doubt = check.Doubt
 pub type NothingToFit = recovery.NothingToFit
 
 // Fits a curve to the sums that have arrived. It's reliable only if the check sums show that its
-// root-mean-square error is within the tolerance, and it misses the fitting sums by no more than
-// that. The error is over the readings taken, and includes the sensor's own noise. A value beyond
+// root-mean-square error is within the tolerance, and so is its mismatch with the fitting sums.
+// The error is over the readings taken, and includes the sensor's own noise. A value beyond
 // one of the limits is moved onto it before the curve is checked.
 pub fn recover(inbox: Inbox, tolerance: Tolerance, limits: Limits = limiting.no_limits) -> Recovery
     fails NothingToFit {
@@ -72,26 +72,26 @@ pub fn recover(inbox: Inbox, tolerance: Tolerance, limits: Limits = limiting.no_
   claim terminates
   claim if succeeds {
     (result is :reliable(_))
-      == (inboxes.arrived(inbox.sums, true).size >= 8
+      == (inboxes.arrived(inbox.sums, :check).size >= 8
         and result.curve().check.error_bound is some(bound)
         and bound <= tolerance
         and inbox.heading is some(day)
-        and check.miss_of(day, inboxes.arrived(inbox.sums, false), result.curve().values)
+        and check.mismatch_of(day, inboxes.arrived(inbox.sums, :fitting), result.curve().values)
           <= tolerance)
   }
 
   // Whatever the check sums say, a reliable curve's values agree with the fitting sums.
   claim if succeeds and result is :reliable(curve) {
     inbox.heading is some(day)
-      and check.miss_of(day, inboxes.arrived(inbox.sums, false), curve.values) <= tolerance
+      and check.mismatch_of(day, inboxes.arrived(inbox.sums, :fitting), curve.values) <= tolerance
   }
 
   claim if succeeds {
-    (result is :unreliable(_, :too_few_checks)) == (inboxes.arrived(inbox.sums, true).size < 8)
+    (result is :unreliable(_, :too_few_checks)) == (inboxes.arrived(inbox.sums, :check).size < 8)
   }
 
   claim if succeeds {
-    2 * result.curve().terms.size <= inboxes.arrived(inbox.sums, false).size
+    2 * result.curve().terms.size <= inboxes.arrived(inbox.sums, :fitting).size
   }
 
   // There's a value for each reading taken and for no other, and it's what the terms add up to,

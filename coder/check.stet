@@ -8,7 +8,7 @@ import ./inbox { Sum }
 import ./packet { Heading }
 import ./pattern { Label, SumIndex, max_readings }
 
-// Two equal errors cancel in half of all sums, so a handful of sums can miss them altogether. With
+// Two equal errors cancel in half of all sums, so a handful of sums can hide them altogether. With
 // eight, that happens one time in 256.
 pub const min_checks = 8
 
@@ -41,10 +41,8 @@ internal fn measure(heading: Heading, checks: [Sum], curve: [F64?]) -> Check {
   claim (result.mismatch is none) == checks.is_empty()
   claim (result.error_bound is none) == (checks.size < 8)
 
-  // The mismatch is the root mean square of what the curve misses each sum by, for each reading
-  // taken.
   claim if result.mismatch is some(measured) {
-    identical(measured, miss_of(heading, checks, curve))
+    identical(measured, mismatch_of(heading, checks, curve))
   }
 
   // The bound allows for a whole half step of rounding in every sum, and then for chance.
@@ -57,7 +55,7 @@ internal fn measure(heading: Heading, checks: [Sum], curve: [F64?]) -> Check {
 
   if checks.is_empty() { return Check { sums: 0, mismatch: none, error_bound: none } }
 
-  mismatch = mismatch_with(heading, checks, curve)
+  mismatch = measure_mismatch(heading, checks, curve)
   if checks.size < min_checks {
     return Check { sums: checks.size, mismatch, error_bound: none }
   }
@@ -80,7 +78,7 @@ internal fn Check.doubt(
   claim (result is none)
     == (@error_bound is some(limit)
       and limit <= tolerance
-      and miss_of(heading, fitting, curve) <= tolerance)
+      and mismatch_of(heading, fitting, curve) <= tolerance)
 
   claim (result == :too_few_checks) == (@error_bound is none)
 
@@ -88,17 +86,17 @@ internal fn Check.doubt(
 
   // The fitting sums flatter a curve, so they can't vouch for one. But they can show an error that
   // happens to cancel in every check sum. This way round, a measure that isn't a number fails.
-  is_within = bound <= tolerance and mismatch_with(heading, fitting, curve) <= tolerance
+  is_within = bound <= tolerance and measure_mismatch(heading, fitting, curve) <= tolerance
   if is_within { none } else { :over_tolerance }
 }
 
-fn mismatch_with(heading: Heading, sums: [Sum], curve: [F64?]) -> F64 {
+fn measure_mismatch(heading: Heading, sums: [Sum], curve: [F64?]) -> F64 {
   require curve.size == heading.readings
-  claim identical(result, miss_of(heading, sums, curve))
+  claim identical(result, mismatch_of(heading, sums, curve))
 
   var squares = 0.0
   for done, sum in sums {
-    invariant identical(squares, squared_misses(heading.label, sums[..done], curve))
+    invariant identical(squares, squared_differences(heading.label, sums[..done], curve))
 
     squares += (F64(sum.value) - predicted(heading, sum.index, curve)).powi(2)
   }
@@ -129,16 +127,17 @@ fn margin(checks: Size) -> F64 {
   (1.0 - variance - 2.576 * variance.sqrt()).pow(-1.5)
 }
 
-// The root mean square of what a curve misses some sums by, for each reading taken.
-pub spec fn miss_of(day: Heading, sums: [Sum], curve: [F64?]) -> F64 {
-  (squared_misses(day.label, sums, curve) / F64(sums.size) / F64(day.taken())).sqrt()
+// The mismatch between a curve and some sums is the root mean square of how far each is from the
+// curve's own, for each reading taken.
+pub spec fn mismatch_of(day: Heading, sums: [Sum], curve: [F64?]) -> F64 {
+  (squared_differences(day.label, sums, curve) / F64(sums.size) / F64(day.taken())).sqrt()
 }
 
 // The total of the squared differences between some sums and the curve's.
-spec fn squared_misses(label: Label, sums: [Sum], curve: [F64?]) -> F64 {
+spec fn squared_differences(label: Label, sums: [Sum], curve: [F64?]) -> F64 {
   last = sums.last() else return 0.0
-  miss = F64(last.value) - curve_total(label, last.index, curve)
-  squared_misses(label, sums[..sums.size - 1], curve) + miss.powi(2)
+  difference = F64(last.value) - curve_total(label, last.index, curve)
+  squared_differences(label, sums[..sums.size - 1], curve) + difference.powi(2)
 }
 
 // The curve's values, added up with one sum's signs.

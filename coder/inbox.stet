@@ -22,6 +22,9 @@ Misfit is Shown {
 // A rounded sum that arrived.
 internal data Sum { index: SumIndex, value: Int }
 
+// A sum is either given to the fit, or held out of it to check the curve.
+pub type Role = fitting | check
+
 pub type Inbox {
   pub readonly label: Label,
   // This is none until the first packet is accepted.
@@ -90,43 +93,47 @@ pub fn Inbox.missing(self) -> Int? {
 
 // Every fourth sum is held out of the fit. They're spread out so that a lost packet takes only its
 // share of them.
-fn is_check(index: SumIndex) -> Bool { index % 4 == 3 }
+fn role_of(index: SumIndex) -> Role {
+  if index % 4 == 3 { :check } else { :fitting }
+}
 
 internal fn Inbox.fitting_sums(self) -> List<Sum> {
   claim every sum in result { sum.index % 4 != 3 and @sums[sum.index] == sum.value }
-  claim result == arrived(@sums, false)
+  claim result == arrived(@sums, :fitting)
 
-  @select(checks: false)
+  @select(:fitting)
 }
 
 internal fn Inbox.check_sums(self) -> List<Sum> {
   claim every sum in result { sum.index % 4 == 3 and @sums[sum.index] == sum.value }
-  claim result == arrived(@sums, true)
+  claim result == arrived(@sums, :check)
 
-  @select(checks: true)
+  @select(:check)
 }
 
-fn Inbox.select(self, checks: Bool) -> List<Sum> {
+fn Inbox.select(self, role: Role) -> List<Sum> {
   var sums = List<Sum>()
   for index, slot in @sums {
-    invariant sums == arrived(@sums[..index], checks)
+    invariant sums == arrived(@sums[..index], role)
 
-    if slot is some(value) and is_check(index) == checks { sums.push(Sum { index, value }) }
+    if slot is some(value) and role_of(index) == role { sums.push(Sum { index, value }) }
   }
 
   sums
 }
 
 // Each check sum, or each fitting sum, that has arrived, once and in order.
-pub spec fn arrived(slots: [Int?], checks: Bool) -> [Sum] {
+pub spec fn arrived(slots: [Int?], role: Role) -> [Sum] {
   claim every sum in result {
-    sum.index < slots.size and (sum.index % 4 == 3) == checks and slots[sum.index] == sum.value
+    sum.index < slots.size
+      and (sum.index % 4 == 3) == (role is :check)
+      and slots[sum.index] == sum.value
   }
 
   if slots.size == 0 or slots.size > max_sums { return [] }
   index = slots.size - 1
-  earlier = arrived(slots[..index], checks)
-  if slots[index] is some(value) and (index % 4 == 3) == checks {
+  earlier = arrived(slots[..index], role)
+  if slots[index] is some(value) and (index % 4 == 3) == (role is :check) {
     earlier + [Sum { index, value }]
   } else {
     earlier

@@ -57,10 +57,11 @@ pub fn recover(inbox: Inbox, tolerance: Tolerance, limits: Limits) -> Recovery f
 
   claim if succeeds and inbox.heading is some(day) {
     (result is :reliable(_))
-      == (arrived(inbox.sums, true).size >= 8
+      == (arrived(inbox.sums, :check).size >= 8
         and result.curve().check.error_bound is some(bound)
         and bound <= tolerance
-        and check.miss_of(day, arrived(inbox.sums, false), result.curve().values) <= tolerance)
+        and check.mismatch_of(day, arrived(inbox.sums, :fitting), result.curve().values)
+          <= tolerance)
   }
 
   claim if succeeds {

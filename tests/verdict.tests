@@ -111,7 +111,7 @@ fn forge(edit inbox: Inbox, heading: Heading, index: u8, sum: F64) {
 }
 
 // The check sums are forged from the curve itself, so they never show anything wrong with it.
-test "a curve passes only at a tolerance that covers what it misses the fitting sums by" (
+test "a curve passes only at a tolerance that covers its mismatch with the fitting sums" (
   label: Label,
   pairs: List<(u8, u8)>,
   has_limits: Bool,
@@ -132,10 +132,10 @@ test "a curve passes only at a tolerance that covers what it misses the fitting 
   }
 
   squares = fitting.sum(i => (sum_of(label, i, day) - sum_of(label, i, curve.values)).powi(2))
-  miss = (squares / F64(fitting.size * curve.taken)).sqrt()
+  mismatch = (squares / F64(fitting.size * curve.taken)).sqrt()
 
   // A day of a few readings can be fitted exactly, and then the check's own margin decides.
-  if miss < 10.0 { return }
-  expect recover(inbox, 0.999_999 * miss, limits) is :unreliable(_, :over_tolerance)
-  expect recover(inbox, 1.000_001 * miss, limits) is :reliable(_)
+  if mismatch < 10.0 { return }
+  expect recover(inbox, 0.999_999 * mismatch, limits) is :unreliable(_, :over_tolerance)
+  expect recover(inbox, 1.000_001 * mismatch, limits) is :reliable(_)
 }
