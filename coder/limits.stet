@@ -35,6 +35,9 @@ internal fn Limits.apply(self, edit values: [F64?]) -> Size {
   claim identical(values, @limited(old values))
   claim result == @count_outside(old values)
 
+  // The loop would move nothing, so this only saves a pass over the day.
+  if self == no_limits { return 0 }
+
   var moved = 0
   for time in 0..values.size {
     if values[time] is some(value) and @passed_by(value) is some(limit) {

@@ -5,7 +5,7 @@ import ../fit/shapes { Term }
 import ./check { Check, Doubt, Tolerance }
 import ./gaps { Gap }
 import ./inbox { Inbox, Sum, arrived }
-import ./limits { Limits, no_limits }
+import ./limits { Limits }
 import ./packet { Heading }
 import ./pattern { ReadingCount }
 
@@ -74,7 +74,7 @@ pub fn recover(inbox: Inbox, tolerance: Tolerance, limits: Limits) -> Recovery f
   if terms.is_empty() { fail NothingToFit {} }
 
   var values = draw(terms, heading)
-  moved = if limits == no_limits { 0 } else { limits.apply(edit values) }
+  moved = limits.apply(edit values)
   proof gaps.lengths_count_times(heading.gaps, values)
   prove heading.gaps.missed_until(heading.readings) == heading.gaps.missed()
   curve = Curve {
