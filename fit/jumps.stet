@@ -5,36 +5,35 @@
 // the lower cost although it leaves the larger error.
 
 import ./mix { Mix }
-import ./shapes { Catalog, Term }
+import ./shapes { Catalog, Portion }
 
 // A step that would do better than the wave at a place in a mix.
 data Swap { place: Size, step: Size, gain: F64 }
 
 // Puts steps that are just after gaps in place of waves, for as long as that lowers the error.
-internal fn favor(catalog: Catalog, sums: [F64], take found: List<Term>) -> List<Term> {
+internal fn favor(catalog: Catalog, sums: [F64], take found: List<Portion>) -> List<Portion> {
   claim result.size == (old found).size
-  claim if catalog.has_steps_of(old found) { catalog.has_steps_of(result) }
 
   steps = catalog.steps_after_gaps()
   if steps.is_empty() { return found }
 
-  var terms = found, ids = terms.map(term => catalog.id_of(term.shape))
+  var portions = found, ids = portions.map(portion => portion.id)
   var mix = mix_of(catalog, sums, ids)
 
   // A step that has come in stays, so none is needed twice.
   for _ in steps {
     swap = best_swap(catalog, mix, steps) else break
-    error = mix.error_of(terms)
+    error = mix.error_of(portions)
     ids[swap.place] = swap.step
     mix = mix_of(catalog, sums, ids)
 
     // As in the search, the running fit only proposes.
-    swapped = mix.terms(catalog)
+    swapped = mix.portions()
     if not (mix.error_of(swapped) < error) { break }
-    terms = swapped
+    portions = swapped
   }
 
-  terms
+  portions
 }
 
 // Starting afresh leaves behind the rounding error that builds up as members come and go.

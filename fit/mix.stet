@@ -4,7 +4,7 @@
 // It keeps the pseudoinverse of the members' sums up to date, by Greville's method.
 
 import math { dot }
-import ./shapes { Catalog, Term }
+import ./shapes { Catalog, Portion }
 
 // A shape can't join if less than this share of its energy is new to the mix, since the members
 // would then cancel each other with huge amounts. Neighboring steps differ by at least 1 in 65,535.
@@ -46,12 +46,12 @@ internal fn Mix.id(self, place: Size) -> Size { @members[place].id }
 // and can be far off once members that nearly cancel have let rounding error build up.
 internal fn Mix.error(self) -> F64 { dot(@residual, @residual) }
 
-// The error that a term for each member really leaves, however far off the running fit is.
-internal fn Mix.error_of(self, terms: [Term]) -> F64 {
-  require terms.size == @size()
+// The error that a portion for each member really leaves, however far off the running fit is.
+internal fn Mix.error_of(self, portions: [Portion]) -> F64 {
+  require portions.size == @size()
 
   var left = copy @target
-  for place, member in @members { add_scaled(edit left, -terms[place].amount, member.sums) }
+  for place, member in @members { add_scaled(edit left, -portions[place].amount, member.sums) }
   dot(left, left)
 }
 
@@ -162,8 +162,8 @@ inline fn gain(product: F64, novelty: F64, energy: F64) -> F64 {
 // The 1 keeps out a shape whose sums are all 0, and whose novelty is only rounding error.
 inline fn is_novel(novelty: F64, energy: F64) -> Bool { novelty > least_novelty * (energy + 1.0) }
 
-internal fn Mix.terms(self, catalog: Catalog) -> List<Term> {
-  claim result.size == @size() and catalog.has_steps_of(result)
+internal fn Mix.portions(self) -> List<Portion> {
+  claim result.size == @size()
 
   // A second pass fits what rounding left over from the first.
   var amounts = List.filled(@members.size, 0.0), left = copy @target
@@ -175,10 +175,7 @@ internal fn Mix.terms(self, catalog: Catalog) -> List<Term> {
     }
   }
 
-  List.filled_by(amounts.size, place => Term {
-    shape: catalog.shape(@id(place)),
-    amount: amounts[place],
-  })
+  List.filled_by(amounts.size, place => Portion { id: @id(place), amount: amounts[place] })
 }
 
 // Returns what the members leave of some sums.

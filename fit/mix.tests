@@ -89,7 +89,7 @@ test "the amounts of an exact mix come back" {
   var mix = Mix.new(catalog, target)
   for (id, _) in parts { mix.add(catalog, id) }
 
-  terms = mix.terms(catalog)
+  terms = catalog.terms(mix.portions())
   expect terms.map(term => term.shape) == [:level, :step(12), :step(13), :sine(2)]
   for place, term in terms { expect (term.amount - parts[place].1).abs() < 1e-9 }
 }

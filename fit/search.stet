@@ -11,7 +11,7 @@ import ../coder/pattern { SumIndex }
 import ./jumps
 import ./mix { Mix }
 import ./pulse
-import ./shapes { Catalog, Term }
+import ./shapes { Catalog, Portion, Term }
 import ./signs { Signs }
 
 // The search runs once from each of these numbers of slow waves. Without them it can settle on a
@@ -57,7 +57,7 @@ type Problem {
   ranges: List<(Size, Size)>,
 }
 
-data Answer { cost: F64, terms: List<Term> }
+data Answer { cost: F64, portions: List<Portion> }
 
 // A shape that could join a mix, and what the mix would then cost.
 data Offer { id: Size, cost: F64 }
@@ -106,7 +106,7 @@ pub fn fit(heading: Heading, indexes: [SumIndex], values: [F64]) -> List<Term> {
   problem.grow_in_pairs(edit mix, edit best)
   problem.prune(edit mix, edit best, edit gains)
 
-  jumps.favor(problem.catalog, values, best.terms)
+  problem.catalog.terms(jumps.favor(problem.catalog, values, best.portions))
 }
 
 // Leaves at least half of the mix's room for the search to fill.
@@ -127,9 +127,8 @@ fn Problem.grow(
   edit gains: [F64],
   is_sketch: Bool = false,
 ) {
-  proved require @has_room_for(mix) and 2 * best.terms.size <= @sum_count
-  claim @has_room_for(mix) and 2 * best.terms.size <= @sum_count
-  claim if @catalog.has_steps_of((old best).terms) { @catalog.has_steps_of(best.terms) }
+  proved require @has_room_for(mix) and 2 * best.portions.size <= @sum_count
+  claim @has_room_for(mix) and 2 * best.portions.size <= @sum_count
 
   var lowest = @consider(mix, edit best), misses = 0
   while misses < patience and mix.size() < @most_terms() {
@@ -160,9 +159,8 @@ fn Problem.may_catch_up(self, mix: Mix, best: Answer) -> Bool {
 // a wave can look more like one of the next speed than like either of its own halves. Taken singly,
 // the wrong speed then gets in first, and no one trade replaces it.
 fn Problem.grow_in_pairs(self, edit mix: Mix, edit best: Answer) {
-  proved require @has_room_for(mix) and 2 * best.terms.size <= @sum_count
-  claim @has_room_for(mix) and 2 * best.terms.size <= @sum_count
-  claim if @catalog.has_steps_of((old best).terms) { @catalog.has_steps_of(best.terms) }
+  proved require @has_room_for(mix) and 2 * best.portions.size <= @sum_count
+  claim @has_room_for(mix) and 2 * best.portions.size <= @sum_count
 
   var cost = @consider(mix, edit best)
   while mix.size() + 2 <= @most_terms() {
@@ -178,9 +176,8 @@ fn Problem.grow_in_pairs(self, edit mix: Mix, edit best: Answer) {
 
 // Drops the least useful member again and again, since later shapes make some early ones needless.
 fn Problem.prune(self, edit mix: Mix, edit best: Answer, edit gains: [F64]) {
-  proved require @has_room_for(mix) and 2 * best.terms.size <= @sum_count
-  claim @has_room_for(mix) and 2 * best.terms.size <= @sum_count
-  claim if @catalog.has_steps_of((old best).terms) { @catalog.has_steps_of(best.terms) }
+  proved require @has_room_for(mix) and 2 * best.portions.size <= @sum_count
+  claim @has_room_for(mix) and 2 * best.portions.size <= @sum_count
 
   while mix.size() > 1 {
     (error, prices) = (mix.error(), @prices_of(mix))
@@ -200,18 +197,18 @@ fn Problem.prune(self, edit mix: Mix, edit best: Answer, edit gains: [F64]) {
   }
 }
 
-// Returns a mix's cost, and keeps its terms if it's the cheapest so far.
+// Returns a mix's cost, and keeps its portions if it's the cheapest so far.
 fn Problem.consider(self, mix: Mix, edit best: Answer) -> F64 {
   answer = @answer(mix)
   if answer.cost < best.cost - least_saving { best = answer }
   answer.cost
 }
 
-// The running fit only proposes. Terms are costed by the error that they really leave, so that a
+// The running fit only proposes. Portions are costed by the error that they really leave, so that a
 // mix which rounding has wrecked can't displace a good one.
 fn Problem.answer(self, mix: Mix) -> Answer {
-  terms = mix.terms(@catalog)
-  Answer { cost: @cost(mix.size(), mix.error_of(terms), @prices_of(mix)), terms }
+  portions = mix.portions()
+  Answer { cost: @cost(mix.size(), mix.error_of(portions), @prices_of(mix)), portions }
 }
 
 // Adds the two steps of the strongest pulse if that seems to cost less than a limit. Returns

@@ -13,6 +13,10 @@ pub type Shape = level | step(Size) | cosine(Size) | sine(Size)
 
 pub data Term { shape: Shape, amount: F64 }
 
+// How much of a shape is in a mix. The fit knows a shape by its id in the catalog, and makes terms
+// only once it's done.
+internal data Portion { id: Size, amount: F64 }
+
 // Whether no step begins at a missed time.
 pub spec fn steps_avoid(gaps: Gaps, terms: [Term]) -> Bool {
   every term in terms {
@@ -106,14 +110,10 @@ internal fn Catalog.shape(self, id: Size) -> Shape {
   if wave % 2 == 0 { :cosine(1 + wave / 2) } else { :sine(1 + wave / 2) }
 }
 
-// Returns the id of a shape that's in the catalog.
-internal fn Catalog.id_of(self, shape: Shape) -> Size {
-  match shape {
-    :level => 0
-    :step(start) => @signs.times.partition_point(time => time < start)
-    :cosine(half_cycles) => @first_wave() + 2 * (half_cycles - 1)
-    :sine(half_cycles) => @first_wave() + 2 * (half_cycles - 1) + 1
-  }
+internal fn Catalog.terms(self, portions: [Portion]) -> List<Term> {
+  claim result.size == portions.size and @has_steps_of(result)
+
+  portions.map(portion => Term { shape: @shape(portion.id), amount: portion.amount })
 }
 
 // Returns the ids of the steps that begin just after a gap. One at the day's start has none, since

@@ -45,9 +45,10 @@ test "a step begins at each reading taken but the first, and never in a gap" {
     == [:level, :step(3), :step(7), :step(8)]
 }
 
-test "each shape gives back its id, and only a gap between readings has a step after it" {
+test "no two ids have the same shape, and only a gap between readings has a step after it" {
   gaps = gaps_of([(0, 2), (4, 3), (9, 1)])
   catalog = Catalog.new(Signs.new(Label { sensor: 7, day: 100 }, 10, [0, 1], gaps))
-  for id in 0..catalog.size() { expect catalog.id_of(catalog.shape(id)) == id }
+  all = List.filled_by(catalog.size(), id => catalog.shape(id))
+  for id, shape in all { expect all.find(shape) == id }
   expect catalog.steps_after_gaps().map(id => catalog.shape(id)) == [:step(7)]
 }
