@@ -7,7 +7,7 @@
 import ./mix { Mix }
 import ./shapes { Catalog, Portion }
 
-// A step that would do better than the wave at a place in a mix.
+// A step that would do better than the cosine or sine at a place in a mix.
 data Swap { place: Size, step: Size, gain: F64 }
 
 // Puts steps that are just after gaps in place of waves, for as long as that lowers the error.
@@ -49,8 +49,9 @@ fn best_swap(catalog: Catalog, mix: Mix, steps: [Size]) -> Swap? {
   var best: Swap? = none
   for step in steps {
     for place, gain in mix.swap_gains(catalog, step) {
-      is_wave = mix.id(place) >= catalog.first_wave()
-      if is_wave and gain > (best?.gain else 0.0) { best = Swap { place, step, gain } }
+      if catalog.is_in_wave(mix.id(place)) and gain > (best?.gain else 0.0) {
+        best = Swap { place, step, gain }
+      }
     }
   }
 

@@ -11,16 +11,16 @@ import ../coder/pattern { SumIndex }
 import ./jumps
 import ./mix { Mix }
 import ./pulse
-import ./shapes { Catalog, Portion, Term }
+import ./shapes { Catalog, Portion, Term, Wave, level_id, max_waves }
 import ./signs { Signs }
 
 // The search runs once from each of these numbers of slow waves. Without them it can settle on a
 // staircase for a smooth swing, which no single trade would undo.
-const head_starts = [0, 4, 12]
+const head_starts = [0, 2, 6]
 
 // It then sketches the day twice, with steps and just this many slow waves to choose from. A few
 // waves explain most of a timer's evenly spaced steps, and then no one step is worth adding.
-const sketch_waves = [0, 8]
+const sketch_waves = [0, 4]
 
 // A sketch's trades have to save this much, or its steps would spend long shuffling along a slope.
 const sketch_saving = 0.5
@@ -62,6 +62,9 @@ data Answer { cost: F64, portions: List<Portion> }
 // A shape that could join a mix, and what the mix would then cost.
 data Offer { id: Size, cost: F64 }
 
+// The same for both shapes of a wave.
+data WaveOffer { wave: Wave, cost: F64 }
+
 // Fits the values of the sums with these indexes. It returns no terms if there are fewer than two,
 // since a level explains any one sum exactly, or if they say nothing about the day's level.
 pub fn fit(heading: Heading, indexes: [SumIndex], values: [F64]) -> List<Term> {
@@ -72,11 +75,11 @@ pub fn fit(heading: Heading, indexes: [SumIndex], values: [F64]) -> List<Term> {
   if values.size < 2 { return [] }
   catalog = Catalog.new(Signs.new(heading.label, heading.readings, indexes, heading.gaps))
   var mix = Mix.new(catalog, values)
-  if not mix.can_add(catalog, 0) { return [] }
-  mix.add(catalog, 0)
+  if not mix.can_add(catalog, level_id) { return [] }
+  mix.add(catalog, level_id)
 
   rounding = F64(heading.step).powi(2) / 12.0
-  (prices, ranges) = (price_list(catalog), price_ranges(catalog))
+  (prices, ranges) = (price_list(catalog), catalog.ranges(max_waves))
   problem = Problem {
     catalog,
     sum_count: values.size,
@@ -98,7 +101,7 @@ pub fn fit(heading: Heading, indexes: [SumIndex], values: [F64]) -> List<Term> {
   for waves in sketch_waves {
     var trial = copy mix
     problem.add_slowest(edit trial, waves)
-    offered = min(problem.catalog.first_wave() + waves, gains.size)
+    offered = problem.catalog.size_with(waves)
     problem.grow(edit trial, edit best, edit gains[..offered], is_sketch: true)
     problem.prune(edit trial, edit best, edit gains)
   }
@@ -113,8 +116,10 @@ pub fn fit(heading: Heading, indexes: [SumIndex], values: [F64]) -> List<Term> {
 fn Problem.add_slowest(self, edit mix: Mix, waves: Size) {
   claim if @has_room_for(old mix) { @has_room_for(mix) }
 
-  for id in @catalog.first_wave()..min(@catalog.first_wave() + waves, @catalog.size()) {
-    if mix.size() < @most_terms() / 2 and mix.can_add(@catalog, id) { mix.add(@catalog, id) }
+  for wave in @catalog.waves().first_items(waves) {
+    for id in [wave.cosine, wave.sine] {
+      if mix.size() < @most_terms() / 2 and mix.can_add(@catalog, id) { mix.add(@catalog, id) }
+    }
   }
 }
 
@@ -166,10 +171,10 @@ fn Problem.grow_in_pairs(self, edit mix: Mix, edit best: Answer) {
   while mix.size() + 2 <= @most_terms() {
     decreases @most_terms() - mix.size()
 
-    offer = @best_pair(mix) else break
+    offer = @best_wave(mix) else break
     if not (offer.cost < cost) { break }
-    mix.add(@catalog, offer.id)
-    mix.add(@catalog, offer.id + 1)
+    mix.add(@catalog, offer.wave.cosine)
+    mix.add(@catalog, offer.wave.sine)
     cost = @consider(mix, edit best)
   }
 }
@@ -219,7 +224,7 @@ fn Problem.add_pulse(self, edit mix: Mix, limit: F64) -> Bool {
 
   size = mix.size()
   if size + 2 > @most_terms() { return false }
-  found = pulse.strongest(mix.products[..@catalog.first_wave()]) else return false
+  found = pulse.strongest(@catalog.without_waves(mix.products)) else return false
   error = mix.error() - found.strength / F64(@sum_count - size)
   prices = @prices_of(mix) + @price(found.start) + @price(found.end)
   if @cost(size + 2, error, prices) >= limit { return false }
@@ -284,14 +289,14 @@ fn Problem.best_offer(self, mix: Mix, leaving: Size?, edit gains: [F64]) -> Offe
   best
 }
 
-// Finds the best speed of wave to add. The offer's id is its cosine's, and its sine's is the next.
-fn Problem.best_pair(self, mix: Mix) -> Offer? {
+// Finds the best wave to add whole.
+fn Problem.best_wave(self, mix: Mix) -> WaveOffer? {
   (error, prices) = (mix.error(), @prices_of(mix))
-  var best: Offer? = none
-  for id in @catalog.first_wave()..@catalog.size() by 2 {
-    gain = mix.pair_gain(@catalog, id, id + 1) else continue
-    cost = @cost(mix.size() + 2, error - gain, prices + @price(id) + @price(id + 1))
-    if best is not some(offer) or cost < offer.cost { best = Offer { id, cost } }
+  var best: WaveOffer? = none
+  for wave in @catalog.waves() {
+    gain = mix.pair_gain(@catalog, wave.cosine, wave.sine) else continue
+    cost = @cost(mix.size() + 2, error - gain, prices + @price(wave.cosine) + @price(wave.sine))
+    if best is not some(offer) or cost < offer.cost { best = WaveOffer { wave, cost } }
   }
 
   best
@@ -325,24 +330,13 @@ fn Problem.price(self, id: Size) -> F64 { @prices[id] }
 // A step is equally likely at any time, and a slow wave is likelier than a fast one. A step just
 // after a gap stands for one at any time in it, or else a wave would win across a long gap.
 fn price_list(catalog: Catalog) -> List<F64> {
-  plain_step = F64(catalog.first_wave()).ln()
+  plain_step = F64(catalog.taken()).ln()
   List.filled_by(catalog.size(), id => match catalog.shape(id) {
     :level => 0.0
     :step(_) => match catalog.missed_before(id) {
       0 => plain_step
-      missed => (F64(catalog.first_wave() + missed) / F64(1 + missed)).ln()
+      missed => (F64(catalog.taken() + missed) / F64(1 + missed)).ln()
     }
     :cosine(half_cycles) | :sine(half_cycles) => 1.0 + 1.5 * F64(half_cycles).ln()
   })
-}
-
-// Prices fall only at a step that follows a gap, and at the first wave.
-fn price_ranges(catalog: Catalog) -> List<(Size, Size)> {
-  var ranges = List<(Size, Size)>(), from = 1
-  for id in catalog.steps_after_gaps() {
-    ranges.push((from, id))
-    from = id
-  }
-
-  ranges + [(from, catalog.first_wave()), (catalog.first_wave(), catalog.size())]
 }

@@ -24,7 +24,7 @@ test "the ranges have each shape but the level once, and prices never fall in on
   catalog = Catalog.new(Signs.new(Label { sensor: 7, day: 100 }, readings, [0, 1], gaps))
   prices = price_list(catalog)
   var next = 1
-  for (from, to) in price_ranges(catalog) {
+  for (from, to) in catalog.ranges(max_waves) {
     expect from == next
     for id in from + 1..to { expect prices[id - 1] <= prices[id] }
     next = to

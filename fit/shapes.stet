@@ -7,6 +7,9 @@ import ./signs { Lanes, Signs, lanes }
 // The fastest wave has 24 cycles a day. Anything sharper is left to the steps.
 const max_half_cycles = 48
 
+// There's a wave for each number of half cycles.
+internal const max_waves = max_half_cycles
+
 // A level is 1 all day, and a step is 1 from a reading on. A wave is given by how many half cycles
 // it has in the day, since with whole ones alone a curve would have to end where it began.
 pub type Shape = level | step(Size) | cosine(Size) | sine(Size)
@@ -38,8 +41,14 @@ fn angle(half_cycles: Size, time: Size, readings: Size) -> F64 {
   pi * F64(half_cycles) * (F64(time) + 0.5) / F64(readings)
 }
 
-// Numbers the shapes. The level is 0, and a step is the column of its first reading, so none begins
-// in a gap. The waves follow, slowest first, as a cosine and then a sine.
+// The ids of the cosine and the sine of one speed, which together make a wave of any phase.
+internal data Wave { cosine: Size, sine: Size }
+
+internal const level_id = 0
+
+// Numbers the shapes. The level is first, and a step is the column of its first reading, so none
+// begins in a gap. The waves follow, slowest first, as a cosine and then a sine. Only this module
+// works out one id from another.
 internal type Catalog {
   signs: Signs,
   wave_sums: List<List<F64>>,
@@ -51,12 +60,12 @@ internal fn Catalog.new(take signs: Signs) -> Catalog {
   claim result.times() == old signs.times
 
   // With less than a reading for each half cycle, a wave would look just like a slower one.
-  waves = 2 * min(max_half_cycles, signs.readings)
+  wave_shapes = 2 * min(max_half_cycles, signs.readings)
   var wave_sums = List<List<F64>>(), signals = List.filled(signs.columns(), [0.0; lanes])
-  for first in 0..waves by lanes {
+  for first in 0..wave_shapes by lanes {
     draw_waves(1 + first / 2, signs, edit signals)
     sums = signs.sums_of(signals)
-    for k in 0..min(lanes, waves - first) { wave_sums.push(sums.map(row => row[k])) }
+    for k in 0..min(lanes, wave_shapes - first) { wave_sums.push(sums.map(row => row[k])) }
   }
 
   energies = signs.step_energies() + wave_sums.map(sums => math.dot(sums, sums))
@@ -101,13 +110,46 @@ internal spec fn Catalog.has_steps_of(self, terms: [Term]) -> Bool {
 
 internal fn Catalog.size(self) -> Size { @energies.size }
 
-internal fn Catalog.first_wave(self) -> Size { @signs.columns() }
+// Returns how many readings were taken.
+internal fn Catalog.taken(self) -> Size { @signs.columns() }
+
+fn Catalog.first_wave(self) -> Size { @signs.columns() }
+
+// Whether a shape is the cosine or the sine of a wave.
+internal fn Catalog.is_in_wave(self, id: Size) -> Bool { id >= @first_wave() }
+
+// Returns the waves, slowest first.
+internal fn Catalog.waves(self) -> List<Wave> {
+  List.filled_by(@wave_sums.size / 2, i => {
+    cosine = @first_wave() + 2 * i
+    Wave { cosine, sine: cosine + 1 }
+  })
+}
+
+// Returns how many ids it takes to cover the level, the steps and this many of the slowest waves.
+internal fn Catalog.size_with(self, waves: Size) -> Size { min(@first_wave() + 2 * waves, @size()) }
+
+// Returns the ids of the steps and of this many of the slowest waves, as ranges. Each unbroken run
+// of readings has one for its steps, in order of time, and the last has the waves, slowest first.
+internal fn Catalog.ranges(self, waves: Size) -> List<(Size, Size)> {
+  var ranges = List<(Size, Size)>(), from = 1
+  for id in @steps_after_gaps() {
+    ranges.push((from, id))
+    from = id
+  }
+
+  ranges + [(from, @first_wave()), (@first_wave(), @size_with(waves))]
+}
+
+// Cuts a list that has a value for each id down to those for the level and the steps. That leaves
+// one for each reading taken, in order, and a position is still an id.
+internal fn Catalog.without_waves(self, values: [F64]) -> [F64] { values[..@first_wave()] }
 
 internal fn Catalog.shape(self, id: Size) -> Shape {
-  if id == 0 { return :level }
+  if id == level_id { return :level }
   if id < @first_wave() { return :step(@signs.times[id]) }
-  wave = id - @first_wave()
-  if wave % 2 == 0 { :cosine(1 + wave / 2) } else { :sine(1 + wave / 2) }
+  offset = id - @first_wave()
+  if offset % 2 == 0 { :cosine(1 + offset / 2) } else { :sine(1 + offset / 2) }
 }
 
 internal fn Catalog.terms(self, portions: [Portion]) -> List<Term> {
@@ -149,6 +191,6 @@ internal fn Catalog.products(self, weights: [F64]) -> List<F64> {
     products[column] = total
   }
 
-  for wave, sums in @wave_sums { products[@first_wave() + wave] = math.dot(sums, weights) }
+  for offset, sums in @wave_sums { products[@first_wave() + offset] = math.dot(sums, weights) }
   products
 }

@@ -52,3 +52,18 @@ test "no two ids have the same shape, and only a gap between readings has a step
   for id, shape in all { expect all.find(shape) == id }
   expect catalog.steps_after_gaps().map(id => catalog.shape(id)) == [:step(7)]
 }
+
+test "a wave is the cosine and the sine of one speed, and the slowest come first" {
+  readings = each(1, 7, 120)
+  catalog = Catalog.new(Signs.new(Label { sensor: 7, day: 100 }, readings, [0, 1]))
+  expect catalog.waves().size == min(readings, 48)
+  for i, wave in catalog.waves() {
+    expect catalog.shape(wave.cosine) == :cosine(i + 1) and catalog.shape(wave.sine) == :sine(i + 1)
+    expect catalog.size_with(i) == wave.cosine
+  }
+
+  expect catalog.size_with(max_waves) == catalog.size()
+  for id in 0..catalog.size() {
+    expect catalog.is_in_wave(id) == (catalog.shape(id) is :cosine(_) | :sine(_))
+  }
+}
