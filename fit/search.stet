@@ -1,13 +1,11 @@
 // Looks for the small mix of shapes that best explains some sums.
 //
-// More shapes always fit more closely, so mixes are compared by a cost: the length, in nats, of a
-// message that names the shapes, gives their amounts and then corrects the sums. That needs no
-// estimate of the sensor's noise, and no sums set aside to choose when to stop. The constants
-// were tuned on the benchmark's days and on timers'. They affect how often a curve is found, and
-// not its check.
+// The constants were tuned on the benchmark's days and on timers'. They affect how often a curve is
+// found, and not its check.
 
 import ../coder/packet { Heading }
 import ../coder/pattern { SumIndex }
+import ./costs { Costs }
 import ./jumps
 import ./mix { Mix }
 import ./pulse
@@ -46,13 +44,7 @@ const pulse_allowance = 12.0
 // What stays the same throughout a search.
 type Problem {
   catalog: Catalog,
-  sum_count: Size,
-  // The variance that rounding adds to a sum. Fitting more closely than this gains nothing.
-  rounding: F64,
-  // The error of a level alone.
-  spread: F64,
-  // The cost of naming each shape.
-  prices: List<F64>,
+  costs: Costs,
   // The ids after the level's, as ranges in which prices never fall from one id to the next.
   ranges: List<(Size, Size)>,
 }
@@ -78,16 +70,8 @@ pub fn fit(heading: Heading, indexes: [SumIndex], values: [F64]) -> List<Term> {
   if not mix.can_add(catalog, level_id) { return [] }
   mix.add(catalog, level_id)
 
-  rounding = F64(heading.step).powi(2) / 12.0
-  (prices, ranges) = (price_list(catalog), catalog.ranges(max_waves))
-  problem = Problem {
-    catalog,
-    sum_count: values.size,
-    rounding,
-    spread: mix.error(),
-    prices,
-    ranges,
-  }
+  costs = Costs.new(catalog, values.size, heading.step, spread: mix.error())
+  problem = Problem { ranges: catalog.ranges(max_waves), catalog, costs }
 
   var best = problem.answer(mix)
   var gains = List.filled(problem.catalog.size(), 0.0)
@@ -132,8 +116,8 @@ fn Problem.grow(
   edit gains: [F64],
   is_sketch: Bool = false,
 ) {
-  proved require @has_room_for(mix) and 2 * best.portions.size <= @sum_count
-  claim @has_room_for(mix) and 2 * best.portions.size <= @sum_count
+  proved require @has_room_for(mix) and 2 * best.portions.size <= @costs.sum_count
+  claim @has_room_for(mix) and 2 * best.portions.size <= @costs.sum_count
 
   var lowest = @consider(mix, edit best), misses = 0
   while misses < patience and mix.size() < @most_terms() {
@@ -155,17 +139,17 @@ fn Problem.grow(
 // With k of a timer's n steps, it misses by about 2n / k times as much as waves do. The sums can
 // show about one step for every 9 of them.
 fn Problem.may_catch_up(self, mix: Mix, best: Answer) -> Bool {
-  most_steps = F64(@sum_count) / 9.0
+  most_steps = F64(@costs.sum_count) / 9.0
   lag = 2.0 * most_steps / F64(mix.size())
-  @cost(mix.size(), mix.error() / lag.powi(2), @prices_of(mix)) < best.cost
+  @costs.of(mix.size(), mix.error() / lag.powi(2), @costs.prices_of(mix)) < best.cost
 }
 
 // Adds the cosine and sine of one speed together, for as long as some such pair pays. Across a gap,
 // a wave can look more like one of the next speed than like either of its own halves. Taken singly,
 // the wrong speed then gets in first, and no one trade replaces it.
 fn Problem.grow_in_pairs(self, edit mix: Mix, edit best: Answer) {
-  proved require @has_room_for(mix) and 2 * best.portions.size <= @sum_count
-  claim @has_room_for(mix) and 2 * best.portions.size <= @sum_count
+  proved require @has_room_for(mix) and 2 * best.portions.size <= @costs.sum_count
+  claim @has_room_for(mix) and 2 * best.portions.size <= @costs.sum_count
 
   var cost = @consider(mix, edit best)
   while mix.size() + 2 <= @most_terms() {
@@ -181,21 +165,22 @@ fn Problem.grow_in_pairs(self, edit mix: Mix, edit best: Answer) {
 
 // Drops the least useful member again and again, since later shapes make some early ones needless.
 fn Problem.prune(self, edit mix: Mix, edit best: Answer, edit gains: [F64]) {
-  proved require @has_room_for(mix) and 2 * best.portions.size <= @sum_count
-  claim @has_room_for(mix) and 2 * best.portions.size <= @sum_count
+  proved require @has_room_for(mix) and 2 * best.portions.size <= @costs.sum_count
+  claim @has_room_for(mix) and 2 * best.portions.size <= @costs.sum_count
 
   while mix.size() > 1 {
-    (error, prices) = (mix.error(), @prices_of(mix))
+    (error, prices) = (mix.error(), @costs.prices_of(mix))
     var weakest = 1, lowest = F64.infinity()
     for place in 1..mix.size() {
-      cost = @cost(mix.size() - 1, error + mix.loss(place), prices - @price(mix.id(place)))
+      cost =
+        @costs.of(mix.size() - 1, error + mix.loss(place), prices - @costs.price(mix.id(place)))
       if cost < lowest { (weakest, lowest) = (place, cost) }
     }
 
     // Growing ends on a few useless shapes, which can make a mix look hopeless until they're gone.
     // Trading is slow, so it waits until then.
     is_hopeless = lowest > best.cost + hopeless
-    if is_hopeless and lowest >= @cost(mix.size(), error, prices) { break }
+    if is_hopeless and lowest >= @costs.of(mix.size(), error, prices) { break }
     mix.remove(weakest)
     if not is_hopeless { @trade(edit mix, edit gains, least_saving) }
     _ = @consider(mix, edit best)
@@ -213,7 +198,7 @@ fn Problem.consider(self, mix: Mix, edit best: Answer) -> F64 {
 // mix which rounding has wrecked can't displace a good one.
 fn Problem.answer(self, mix: Mix) -> Answer {
   portions = mix.portions()
-  Answer { cost: @cost(mix.size(), mix.error_of(portions), @prices_of(mix)), portions }
+  Answer { cost: @costs.of(mix.size(), mix.error_of(portions), @costs.prices_of(mix)), portions }
 }
 
 // Adds the two steps of the strongest pulse if that seems to cost less than a limit. Returns
@@ -225,9 +210,9 @@ fn Problem.add_pulse(self, edit mix: Mix, limit: F64) -> Bool {
   size = mix.size()
   if size + 2 > @most_terms() { return false }
   found = pulse.strongest(@catalog.without_waves(mix.products)) else return false
-  error = mix.error() - found.strength / F64(@sum_count - size)
-  prices = @prices_of(mix) + @price(found.start) + @price(found.end)
-  if @cost(size + 2, error, prices) >= limit { return false }
+  error = mix.error() - found.strength / F64(@costs.sum_count - size)
+  prices = @costs.prices_of(mix) + @costs.price(found.start) + @costs.price(found.end)
+  if @costs.of(size + 2, error, prices) >= limit { return false }
 
   for tried, id in [found.start, found.end] {
     invariant size <= mix.size() <= size + tried
@@ -244,7 +229,7 @@ fn Problem.trade(self, edit mix: Mix, edit gains: [F64], enough: F64) {
   claim mix.size() == (old mix).size()
   claim Mix.add.calls.size <= 8 * mix.size()
 
-  var cost = @cost(mix.size(), mix.error(), @prices_of(mix)), settled = 0
+  var cost = @costs.of(mix.size(), mix.error(), @costs.prices_of(mix)), settled = 0
 
   // The level stays in place 0. The others are tried in turn, until none of them can be bettered.
   var place = 1, trades_left = trades_per_member * mix.size()
@@ -267,11 +252,11 @@ fn Problem.trade(self, edit mix: Mix, edit gains: [F64], enough: F64) {
 // only the shapes that they have room for are on offer.
 fn Problem.best_offer(self, mix: Mix, leaving: Size?, edit gains: [F64]) -> Offer? {
   mix.gains(@catalog, leaving, edit gains)
-  var size = mix.size() + 1, error = mix.error(), prices = @prices_of(mix)
+  var size = mix.size() + 1, error = mix.error(), prices = @costs.prices_of(mix)
   if leaving is some(place) {
     size -= 1
     error += mix.loss(place)
-    prices -= @price(mix.id(place))
+    prices -= @costs.price(mix.id(place))
   }
 
   // A shape can only win by gaining more than those before it in its range, which cost no more.
@@ -281,7 +266,7 @@ fn Problem.best_offer(self, mix: Mix, leaving: Size?, edit gains: [F64]) -> Offe
     for id in from..min(to, gains.size) {
       if gains[id] <= record { continue }
       record = gains[id]
-      cost = @cost(size, error - record, prices + @price(id))
+      cost = @costs.of(size, error - record, prices + @costs.price(id))
       if best is not some(offer) or cost < offer.cost { best = Offer { id, cost } }
     }
   }
@@ -291,11 +276,15 @@ fn Problem.best_offer(self, mix: Mix, leaving: Size?, edit gains: [F64]) -> Offe
 
 // Finds the best wave to add whole.
 fn Problem.best_wave(self, mix: Mix) -> WaveOffer? {
-  (error, prices) = (mix.error(), @prices_of(mix))
+  (error, prices) = (mix.error(), @costs.prices_of(mix))
   var best: WaveOffer? = none
   for wave in @catalog.waves() {
     gain = mix.pair_gain(@catalog, wave.cosine, wave.sine) else continue
-    cost = @cost(mix.size() + 2, error - gain, prices + @price(wave.cosine) + @price(wave.sine))
+    cost = @costs.of(
+      mix.size() + 2,
+      error - gain,
+      prices + @costs.price(wave.cosine) + @costs.price(wave.sine),
+    )
     if best is not some(offer) or cost < offer.cost { best = WaveOffer { wave, cost } }
   }
 
@@ -303,40 +292,6 @@ fn Problem.best_wave(self, mix: Mix) -> WaveOffer? {
 }
 
 // With more shapes than half the sums, two different mixes could explain the same sums exactly.
-fn Problem.most_terms(self) -> Size { @sum_count / 2 }
+fn Problem.most_terms(self) -> Size { @costs.sum_count / 2 }
 
-spec fn Problem.has_room_for(self, mix: Mix) -> Bool { 2 * mix.size() <= @sum_count }
-
-// This is Hansen and Yu's gMDL, plus the prices of naming the shapes.
-fn Problem.cost(self, size: Size, error: F64, prices: F64) -> F64 {
-  require size < @sum_count
-
-  (free, chosen) = (F64(@sum_count - size), F64(size - 1))
-
-  // A predicted error is a difference, so rounding can take an exact fit's below 0.
-  noise = max(error, 0.0) / free + @rounding
-  signal = @spread / max(chosen, 1.0) + @rounding
-  free / 2.0 * noise.ln() + chosen / 2.0 * signal.ln() + prices
-}
-
-fn Problem.prices_of(self, mix: Mix) -> F64 {
-  var total = 0.0
-  for place in 1..mix.size() { total += @price(mix.id(place)) }
-  total
-}
-
-fn Problem.price(self, id: Size) -> F64 { @prices[id] }
-
-// A step is equally likely at any time, and a slow wave is likelier than a fast one. A step just
-// after a gap stands for one at any time in it, or else a wave would win across a long gap.
-fn price_list(catalog: Catalog) -> List<F64> {
-  plain_step = F64(catalog.taken()).ln()
-  List.filled_by(catalog.size(), id => match catalog.shape(id) {
-    :level => 0.0
-    :step(_) => match catalog.missed_before(id) {
-      0 => plain_step
-      missed => (F64(catalog.taken() + missed) / F64(1 + missed)).ln()
-    }
-    :cosine(half_cycles) | :sine(half_cycles) => 1.0 + 1.5 * F64(half_cycles).ln()
-  })
-}
+spec fn Problem.has_room_for(self, mix: Mix) -> Bool { 2 * mix.size() <= @costs.sum_count }
