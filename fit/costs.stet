@@ -37,6 +37,9 @@ internal fn Costs.of(self, size: Size, error: F64, prices: F64) -> F64 {
   free / 2.0 * noise.ln() + chosen / 2.0 * signal.ln() + prices
 }
 
+// Returns a mix's cost, going by its running fit.
+internal fn Costs.of_mix(self, mix: Mix) -> F64 { @of(mix.size(), mix.error(), @prices_of(mix)) }
+
 internal fn Costs.prices_of(self, mix: Mix) -> F64 {
   var total = 0.0
   for place in 1..mix.size() { total += @price(mix.id(place)) }
