@@ -1,7 +1,8 @@
-// Looks for the small mix of shapes that best explains some sums.
+// Looks for the small mix of shapes that best explains some sums. Each of several strategies grows
+// a mix from a level alone, which is then pruned. The cheapest mix that's met on the way wins.
 //
-// The constants were tuned on the benchmark's days and on timers'. They affect how often a curve is
-// found, and not its check.
+// The constants here, in moves.stet and in costs.stet were tuned on the benchmark's days and on
+// timers'. They affect how often a curve is found, and not its check.
 
 import ../coder/packet { Heading }
 import ../coder/pattern { SumIndex }
@@ -12,16 +13,41 @@ import ./moves { Menu, Problem }
 import ./shapes { Catalog, Portion, Term, level_id, max_waves }
 import ./signs { Signs }
 
-// The search runs once from each of these numbers of slow waves. Without them it can settle on a
-// staircase for a smooth swing, which no single trade would undo.
-const head_starts = [0, 2, 6]
+type Strategy = shape_by_shape(Growth) | wave_by_wave
 
-// It then sketches the day twice, with steps and just this many slow waves to choose from. A few
-// waves explain most of a timer's evenly spaced steps, and then no one step is worth adding.
-const sketch_waves = [0, 4]
+// How a mix grows a shape at a time.
+data Growth {
+  // It begins with this many of the slowest waves.
+  head_start: Size,
+  // It chooses among the steps, and this many of the slowest waves.
+  waves_on_offer: Size = max_waves,
+  // A trade has to save this much.
+  trade_saving: F64 = least_saving,
+  // Whether getting cheaper only counts while it may yet catch up with the best mix.
+  must_catch_up: Bool = false,
+}
 
-// A sketch's trades have to save this much, or its steps would spend long shuffling along a slope.
-const sketch_saving = 0.5
+// Their order matters, since each gives up by how it compares with the best mix so far.
+const strategies: List<Strategy> = [
+  // Without a head start, a mix can settle on a staircase for a smooth swing, which no single trade
+  // would undo.
+  :shape_by_shape(Growth { head_start: 0 }),
+  :shape_by_shape(Growth { head_start: 2 }),
+  :shape_by_shape(Growth { head_start: 6 }),
+  // A few waves explain most of a timer's evenly spaced steps, and then no one step is worth
+  // adding.
+  :shape_by_shape(sketch(waves: 0)),
+  :shape_by_shape(sketch(waves: 4)),
+  // Across a gap, a wave can look more like one of the next speed than like its own cosine or sine.
+  // Taken singly, the wrong speed then gets in first, and no one trade replaces it.
+  :wave_by_wave,
+]
+
+// A sketch draws the day roughly, with steps and just a few slow waves. Its trades have to save
+// more, or its steps would spend long shuffling along a slope.
+fn sketch(waves: Size) -> Growth {
+  Growth { head_start: waves, waves_on_offer: waves, trade_saving: 0.5, must_catch_up: true }
+}
 
 // A mix keeps growing this many times after it last got cheaper, since some shapes only help
 // together.
@@ -44,57 +70,42 @@ pub fn fit(heading: Heading, indexes: [SumIndex], values: [F64]) -> List<Term> {
 
   if values.size < 2 { return [] }
   catalog = Catalog.new(Signs.new(heading.label, heading.readings, indexes, heading.gaps))
-  var mix = Mix.new(catalog, values)
-  if not mix.can_add(catalog, level_id) { return [] }
-  mix.add(catalog, level_id)
+  var level = Mix.new(catalog, values)
+  if not level.can_add(catalog, level_id) { return [] }
+  level.add(catalog, level_id)
 
-  costs = Costs.new(catalog, values.size, heading.step, spread: mix.error())
+  costs = Costs.new(catalog, values.size, heading.step, spread: level.error())
   problem = Problem { catalog, costs }
+  var best = answer_of(problem, level)
+  for strategy in strategies {
+    var mix = copy level
+    match strategy {
+      :shape_by_shape(growth) => grow_by_shapes(problem, growth, edit mix, edit best)
+      :wave_by_wave => grow_by_waves(problem, edit mix, edit best)
+    }
 
-  var best = answer_of(problem, mix)
-  var menu = Menu(problem.catalog, max_waves)
-  for waves in head_starts {
-    var trial = copy mix
-    problem.add_slowest(edit trial, waves)
-    grow(problem, edit trial, edit best, edit menu)
-    prune(problem, edit trial, edit best, edit menu)
+    prune(problem, edit mix, edit best)
   }
-
-  for waves in sketch_waves {
-    var trial = copy mix
-    problem.add_slowest(edit trial, waves)
-    var few = Menu(problem.catalog, waves)
-    grow(problem, edit trial, edit best, edit few, is_sketch: true)
-    prune(problem, edit trial, edit best, edit menu)
-  }
-
-  grow_in_pairs(problem, edit mix, edit best)
-  prune(problem, edit mix, edit best, edit menu)
 
   problem.catalog.terms(jumps.favor(problem.catalog, values, best.portions))
 }
 
-// Adds the best shape or pulse again and again, until that has stopped paying. A sketch is rougher,
-// and gives up sooner.
-fn grow(
-  problem: Problem,
-  edit mix: Mix,
-  edit best: Answer,
-  edit menu: Menu,
-  is_sketch: Bool = false,
-) {
+// Adds the best shape or pulse again and again, until that has stopped paying.
+fn grow_by_shapes(problem: Problem, growth: Growth, edit mix: Mix, edit best: Answer) {
   proved require problem.has_room_for(mix) and 2 * best.portions.size <= problem.costs.sum_count
   claim problem.has_room_for(mix) and 2 * best.portions.size <= problem.costs.sum_count
 
+  problem.add_slowest(edit mix, growth.head_start)
+  var menu = Menu.new(problem.catalog, growth.waves_on_offer)
   var lowest = consider(problem, mix, edit best), stalls = 0
   while stalls < patience {
     decreases problem.most_terms() - mix.size()
 
     if not problem.add_best(edit mix, edit menu) { break }
-    problem.trade(edit mix, edit menu, if is_sketch { sketch_saving } else { least_saving })
+    problem.trade(edit mix, edit menu, growth.trade_saving)
 
     cost = consider(problem, mix, edit best)
-    is_paying = cost < lowest and (not is_sketch or may_catch_up(problem, mix, best))
+    is_paying = cost < lowest and (not growth.must_catch_up or may_catch_up(problem, mix, best))
     if is_paying { (lowest, stalls) = (cost, 0) } else { stalls += 1 }
   }
 }
@@ -110,10 +121,8 @@ fn may_catch_up(problem: Problem, mix: Mix, best: Answer) -> Bool {
   problem.costs.of(mix.size(), mix.error() / lag.powi(2), problem.costs.prices_of(mix)) < best.cost
 }
 
-// Adds the cosine and sine of one speed together, for as long as some such pair pays. Across a gap,
-// a wave can look more like one of the next speed than like either of its own halves. Taken singly,
-// the wrong speed then gets in first, and no one trade replaces it.
-fn grow_in_pairs(problem: Problem, edit mix: Mix, edit best: Answer) {
+// Adds a cosine and its sine together, for as long as some such wave pays.
+fn grow_by_waves(problem: Problem, edit mix: Mix, edit best: Answer) {
   proved require problem.has_room_for(mix) and 2 * best.portions.size <= problem.costs.sum_count
   claim problem.has_room_for(mix) and 2 * best.portions.size <= problem.costs.sum_count
 
@@ -127,10 +136,11 @@ fn grow_in_pairs(problem: Problem, edit mix: Mix, edit best: Answer) {
 }
 
 // Drops the least useful member again and again, since later shapes make some early ones needless.
-fn prune(problem: Problem, edit mix: Mix, edit best: Answer, edit menu: Menu) {
+fn prune(problem: Problem, edit mix: Mix, edit best: Answer) {
   proved require problem.has_room_for(mix) and 2 * best.portions.size <= problem.costs.sum_count
   claim problem.has_room_for(mix) and 2 * best.portions.size <= problem.costs.sum_count
 
+  var menu = Menu.new(problem.catalog, max_waves)
   while mix.size() > 1 {
     weakest = problem.weakest(mix)
 
