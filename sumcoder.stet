@@ -14,8 +14,6 @@ import ./coder/pattern
 import ./coder/recover as recovery
 import ./fit/shapes
 
-pub type GapCount = gaps.GapCount
-
 // On the sensor.
 
 pub type Label = pattern.Label
@@ -36,6 +34,7 @@ pub type Packet = packet.Packet
 pub type Heading = packet.Heading
 pub type Gaps = gaps.Gaps
 pub type Gap = gaps.Gap
+pub type GapCount = gaps.GapCount
 pub type SumCount = pattern.SumCount
 pub type SumIndex = pattern.SumIndex
 pub type BadPacket = packet.BadPacket

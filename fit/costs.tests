@@ -1,9 +1,10 @@
+import ../coder/gaps as day_gaps { no_gaps }
 import ../coder/helpers { gaps_within }
 import ../coder/pattern { Label }
 import ./signs { Signs }
 
 test "a predicted error that rounding took below 0 costs what an exact fit does" {
-  catalog = Catalog.new(Signs.new(Label { sensor: 7, day: 100 }, 4, [0, 1, 2, 4]))
+  catalog = Catalog.new(Signs.new(Label { sensor: 7, day: 100 }, 4, [0, 1, 2, 4], no_gaps))
   costs = Costs.new(catalog, sum_count: 4, step: 1, spread: 1e18)
   expect costs.of(2, -100.0, 0.0) == costs.of(2, 0.0, 0.0)
 }

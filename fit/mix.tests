@@ -1,10 +1,11 @@
 import random
+import ../coder/gaps { no_gaps }
 import ../coder/pattern { Label, SumIndex }
 import ./signs { Signs }
 
 fn small_catalog(day: u16) -> Catalog {
   rows: List<SumIndex> = List.filled_by(24, row => row)
-  Catalog.new(Signs.new(Label { sensor: 7, day }, 30, rows))
+  Catalog.new(Signs.new(Label { sensor: 7, day }, 30, rows, no_gaps))
 }
 
 // The least-squares error from scratch, by Gram-Schmidt.

@@ -55,7 +55,7 @@ test "no two ids have the same shape, and only a gap between readings has a step
 
 test "a wave is the cosine and the sine of one speed, and the slowest come first" {
   readings = each(1, 7, 120)
-  catalog = Catalog.new(Signs.new(Label { sensor: 7, day: 100 }, readings, [0, 1]))
+  catalog = Catalog.new(Signs.new(Label { sensor: 7, day: 100 }, readings, [0, 1], gaps_of([])))
   expect catalog.waves().size == min(readings, 48)
   for i, wave in catalog.waves() {
     expect catalog.shape(wave.cosine) == :cosine(i + 1) and catalog.shape(wave.sine) == :sine(i + 1)

@@ -2,7 +2,7 @@
 // reading that was taken. Eight rows share a byte, so one table lookup does the work of eight
 // multiplications.
 
-import ../coder/gaps as day_gaps { Gaps, no_gaps }
+import ../coder/gaps as day_gaps { Gaps }
 import ../coder/pattern { Label, ReadingCount, SumIndex, block_size }
 
 const group_size = 8
@@ -25,7 +25,7 @@ internal simd fn Signs.new(
   label: Label,
   readings: ReadingCount,
   sums: [SumIndex],
-  gaps: Gaps = no_gaps,
+  gaps: Gaps,
 ) -> Signs {
   claim every time in result.times { not gaps.has(time) }
 

@@ -1,9 +1,10 @@
 import random
+import ../coder/gaps { no_gaps }
 
 // The values are whole numbers, so the order of additions makes no difference.
 test "each product matches the plain matrix's" (label: Label, sums: List<SumIndex>, size: u8) {
   readings = Int(size)
-  signs = Signs.new(label, readings, sums)
+  signs = Signs.new(label, readings, sums, no_gaps)
   matrix = sums.map(sum => {
     List.filled_by(readings, time => if pattern.subtracts(label, sum, u16(time)) {
       -1.0
