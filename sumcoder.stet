@@ -62,9 +62,9 @@ pub type Doubt = check.Doubt
 pub type NothingToFit = recovery.NothingToFit
 
 // Fits a curve to the sums that have arrived. It's reliable only if the check sums show that its
-// root-mean-square error is within the tolerance, and so is its mismatch with the fitting sums.
-// The error is over the readings taken, and includes the sensor's own noise. A value beyond
-// one of the limits is moved onto it before the curve is checked.
+// root-mean-square error is within the tolerance, and its mismatch with the fitting sums is within
+// that too. The error is over the readings taken, and includes the sensor's own noise. A value
+// beyond one of the limits is moved onto it before the curve is checked.
 pub fn recover(inbox: Inbox, tolerance: Tolerance, limits: Limits = limiting.no_limits) -> Recovery
     fails NothingToFit {
   claim same as recovery.recover
