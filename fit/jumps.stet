@@ -14,7 +14,7 @@ data Swap { place: Size, step: Size, gain: F64 }
 internal fn favor(catalog: Catalog, sums: [F64], take found: List<Portion>) -> List<Portion> {
   claim result.size == (old found).size
 
-  steps = catalog.steps_after_gaps()
+  steps = catalog.steps_after_gaps
   if steps.is_empty() { return found }
 
   var portions = found, ids = portions.map(portion => portion.id)

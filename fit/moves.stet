@@ -147,10 +147,12 @@ fn Problem.best_offer(self, mix: Mix, leaving: Size?, edit menu: Menu) -> Offer?
   // A shape can only win by gaining more than those before it in its range, which cost no more.
   var best: Offer? = none
   for (from, to) in menu.ranges {
+    // This slice spares the hot loop a bounds check.
+    gains = menu.gains[..to]
     var record = 0.0
     for id in from..to {
-      if menu.gains[id] <= record { continue }
-      record = menu.gains[id]
+      if gains[id] <= record { continue }
+      record = gains[id]
       cost = @costs.of(size, error - record, prices + @costs.price(id))
       if best is not some(offer) or cost < offer.cost { best = Offer { id, cost } }
     }

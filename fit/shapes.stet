@@ -54,6 +54,9 @@ internal type Catalog {
   wave_sums: List<List<F64>>,
   // The squared length of each shape's sums.
   internal readonly energies: List<F64>,
+  // The ids of the steps that begin just after a gap. One at the day's start has none, since that
+  // step would be the level.
+  internal readonly steps_after_gaps: List<Size>,
 }
 
 internal fn Catalog.new(take signs: Signs) -> Catalog {
@@ -69,7 +72,16 @@ internal fn Catalog.new(take signs: Signs) -> Catalog {
   }
 
   energies = signs.step_energies() + wave_sums.map(sums => math.dot(sums, sums))
-  Catalog { signs, wave_sums, energies }
+  Catalog { steps_after_gaps: columns_after_gaps(signs.times), signs, wave_sums, energies }
+}
+
+fn columns_after_gaps(times: [u16]) -> List<Size> {
+  var columns = List<Size>()
+  for column in 1..times.size {
+    if times[column] - times[column - 1] > 1 { columns.push(column) }
+  }
+
+  columns
 }
 
 // Fills the lanes with a cosine and a sine for each of four speeds. Each reading's values come
@@ -133,7 +145,7 @@ internal fn Catalog.size_with(self, waves: Size) -> Size { min(@first_wave() + 2
 // of readings has one for its steps, in order of time, and the last has the waves, slowest first.
 internal fn Catalog.ranges(self, waves: Size) -> List<(Size, Size)> {
   var ranges = List<(Size, Size)>(), from = 1
-  for id in @steps_after_gaps() {
+  for id in @steps_after_gaps {
     ranges.push((from, id))
     from = id
   }
@@ -156,17 +168,6 @@ internal fn Catalog.terms(self, portions: [Portion]) -> List<Term> {
   claim result.size == portions.size and @has_steps_of(result)
 
   portions.map(portion => Term { shape: @shape(portion.id), amount: portion.amount })
-}
-
-// Returns the ids of the steps that begin just after a gap. One at the day's start has none, since
-// that step would be the level.
-internal fn Catalog.steps_after_gaps(self) -> List<Size> {
-  var ids = List<Size>()
-  for id in 1..@first_wave() {
-    if @missed_before(id) > 0 { ids.push(id) }
-  }
-
-  ids
 }
 
 // Returns how many readings were missed just before a step's first one.

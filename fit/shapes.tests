@@ -50,7 +50,7 @@ test "no two ids have the same shape, and only a gap between readings has a step
   catalog = Catalog.new(Signs.new(Label { sensor: 7, day: 100 }, 10, [0, 1], gaps))
   all = List.filled_by(catalog.size(), id => catalog.shape(id))
   for id, shape in all { expect all.find(shape) == id }
-  expect catalog.steps_after_gaps().map(id => catalog.shape(id)) == [:step(7)]
+  expect catalog.steps_after_gaps.map(id => catalog.shape(id)) == [:step(7)]
 }
 
 test "a wave is the cosine and the sine of one speed, and the slowest come first" {
